@@ -1,0 +1,22 @@
+# Notes
+
+## Open questions
+SPEC.md is a brief, so these were decided here. The owner may want them otherwise.
+- **May two pieces that meet at a marked seam be turned differently?** No. Their marks could share
+  a point of the plaid, but an uneven plaid would then run opposite ways on each side of the seam.
+  Allowing it would save a little cloth on even plaids.
+- **Does a seam have to match in both directions?** Yes, along the roll and across it. For stripes,
+  give the other direction a repeat of 1.
+- **Can a pin be taken out?** No, since "pinned pieces never move". Cancel the call and start again.
+- **Is anything kept?** No. Calls belong to their connection and end with it, so there are no
+  accounts, and the cutter keeps the accepted layout.
+
+## Rules that must always hold
+1. Every piece that I asked for is in the layout exactly once, and nothing else is.
+2. A left piece is cut as I drew it, and a right piece is its mirror image.
+3. No two pieces overlap, and none hangs off the cloth or past the length that I'm told.
+4. A piece is only turned in a way that I allowed.
+5. The two marks of a seam land on the same point of the plaid.
+6. A piece that I pinned never moves.
+7. Until I pin something, each layout is shorter than the last, and the one that I accept is the one
+   that I get.
