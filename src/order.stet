@@ -1,0 +1,144 @@
+// What the cutter asks for in one call, and the list of pieces to cut that follows from it.
+import json { Json }
+import ./drawing { Drawing, Extent }
+
+// The most pieces that one layout may hold.
+pub const max_cuts = 500
+
+pub type Name = Text where 1 <= it.size <= 64, "must be 1 to 64 bytes"
+
+// Degrees clockwise.
+pub type Turn = Int where it is 0 | 90 | 180 | 270, "must be 0, 90, 180 or 270"
+
+// A left or a single piece is cut as it was drawn, and a right one is its mirror image.
+pub type Hand = single | left | right
+
+pub data Cloth is Json { width: Extent }
+
+pub data Piece is Json { name: Name, rows: List<Text>, pair: Bool = false, turns: List<Turn> = [0] }
+
+pub type GarmentCount = Int where 0 <= it <= max_cuts
+
+// One size in a mix: the pieces of one garment, and how many garments to make.
+pub data Pattern is Json { name: Name, count: GarmentCount, pieces: List<Piece> }
+
+// Names one piece to cut. A size's garments are numbered from 1.
+pub data Label { size: Name, garment: Int, piece: Name, hand: Hand }
+
+Label is Shown {
+  fn text(self) -> Text {
+    hand = if @hand is :single { "" } else { "{@hand} " }
+    "the {hand}{@piece} of garment {@garment} in size {@size}"
+  }
+}
+
+// One piece to cut.
+pub data Cut { label: Label, drawing: Frozen<Drawing>, turns: List<Turn> }
+
+pub type Order { pub readonly cloth: Cloth, pub readonly cuts: List<Cut> }
+
+// Why the cutter's request can't be met, in words for the cutter.
+pub data Refusal { reason: Text }
+
+pub fn Order.new(cloth: Cloth, sizes: [Pattern]) -> Order fails Refusal {
+  // Every piece that was asked for is listed once, and nothing else is.
+  claim if succeeds {
+    every label: Label {
+      times_listed(result.cuts, label) == times_wanted(sizes, label)
+    }
+  }
+
+  claim if succeeds { result.cloth == cloth }
+
+  check_names(sizes)
+  if not 1 <= sizes.sum(size => size.count * size.cut_count()) <= max_cuts {
+    fail Refusal { reason: "a mix has 1 to {max_cuts} pieces to cut" }
+  }
+
+  var cuts = List<Cut>()
+  for at, size in sizes {
+    invariant every label: Label {
+      times_listed(cuts, label) == times_wanted(sizes[..at], label)
+    }
+
+    for index, piece in size.pieces {
+      invariant every label: Label {
+        times_listed(cuts, label)
+          == times_wanted(sizes[..at], label)
+            + size.pieces[..index].count(each => calls_for(size, each, label))
+      }
+
+      cuts.append(cuts_of(size, piece))
+    }
+  }
+
+  Order { cloth, cuts }
+}
+
+spec fn times_listed(cuts: [Cut], label: Label) -> Int { cuts.count(cut => cut.label == label) }
+
+spec fn times_wanted(sizes: [Pattern], label: Label) -> Int {
+  sizes.sum(size => size.pieces.count(piece => calls_for(size, piece, label)))
+}
+
+spec fn calls_for(size: Pattern, piece: Piece, label: Label) -> Bool {
+  label.size == size.name
+    and label.piece == piece.name
+    and 1 <= label.garment <= size.count
+    and (label.hand is :single) != piece.pair
+}
+
+fn Pattern.cut_count(self) -> Int {
+  @pieces.sum(piece => if piece.pair { 2 } else { 1 })
+}
+
+fn check_names(sizes: [Pattern]) fails Refusal {
+  var size_names = Set<Text>()
+  for size in sizes {
+    if not size_names.add(size.name) { fail Refusal { reason: "two sizes are named {size.name}" } }
+
+    var piece_names = Set<Text>()
+    for piece in size.pieces {
+      if not piece_names.add(piece.name) {
+        fail Refusal { reason: "two pieces in size {size.name} are named {piece.name}" }
+      }
+    }
+  }
+}
+
+// Lists this piece for each of the size's garments.
+fn cuts_of(size: Pattern, piece: Piece) -> List<Cut> fails Refusal {
+  claim if succeeds {
+    every label: Label {
+      times_listed(result, label) == Int(calls_for(size, piece, label))
+    }
+  }
+
+  drawing = Frozen.of(Drawing(piece.rows)) catch flaw { fail refuse(size, piece, flaw.advice) }
+  turns = Set.of(piece.turns).keys()
+  if turns.is_empty() { fail refuse(size, piece, "a piece has at least one turn") }
+
+  var cuts = List<Cut>()
+  for done in 0..size.count {
+    invariant every label: Label {
+      times_listed(cuts, label) == Int(calls_for(size, piece, label) and label.garment <= done)
+    }
+
+    single = Label { size: size.name, garment: done + 1, piece: piece.name, hand: :single }
+    if piece.pair {
+      cuts.push(Cut { label: Label { ..single, hand: :left }, drawing, turns })
+      cuts.push(Cut { label: Label { ..single, hand: :right }, drawing, turns })
+    } else {
+      cuts.push(Cut { label: single, drawing, turns })
+    }
+  }
+
+  cuts
+}
+
+fn refuse(size: Pattern, piece: Piece, advice: Str) -> Refusal {
+  Refusal { reason: "the {piece.name} in size {size.name}: {advice}" }
+}
+
+// The number of cells that the pieces cover.
+pub fn Order.area(self) -> Int { @cuts.sum(cut => cut.drawing.area()) }
