@@ -1,0 +1,118 @@
+// The rules of a layout. The search only proposes spots, and the check here decides.
+import ./drawing { Cell }
+import ./order { Cut, Order }
+import ./placing { Spot, covers, length_of, lies_on, place, width_of }
+
+// A spot for each of an order's cuts, in the same order, and the length of cloth that they take.
+pub type Layout {
+  pub readonly order: Frozen<Order>,
+  pub readonly spots: List<Spot>,
+  pub readonly length: Int,
+}
+  claim @spots.size == @order.cuts.size
+  claim every i, cut in @order.cuts { cut.turns.has(@spots[i].turn) }
+  claim every i, cut in @order.cuts { stays_within(cut, @spots[i], @length, @order.cloth.width) }
+  claim every x: Int, y: Int { is_cut_once(@order.cuts, @spots, x, y) }
+
+spec fn stays_within(cut: Cut, spot: Spot, length: Int, width: Int) -> Bool {
+  every x: Int, y: Int {
+    if lies_on(cut, spot, x, y) { 0 <= x < length and 0 <= y < width }
+  }
+}
+
+// No two pieces lie on this cell of the cloth.
+spec fn is_cut_once(cuts: [Cut], spots: [Spot], x: Int, y: Int) -> Bool {
+  every i in 0..min(cuts.size, spots.size) {
+    every j in 0..i {
+      not (lies_on(cuts[i], spots[i], x, y) and lies_on(cuts[j], spots[j], x, y))
+    }
+  }
+}
+
+pub type Fault = wrong_count | wrong_turn | off_cloth | overlap
+
+pub fn Layout.check(order: Frozen<Order>, spots: [Spot]) -> Layout fails Fault {
+  claim if succeeds { result.order == order and result.spots == spots }
+
+  if spots.size != order.cuts.size { fail Fault.wrong_count }
+
+  var length: Size = 0
+  for i, cut in order.cuts {
+    invariant every j in 0..i { order.cuts[j].turns.has(spots[j].turn) }
+    invariant every j in 0..i {
+      stays_within(order.cuts[j], spots[j], length, order.cloth.width)
+    }
+
+    spot = spots[i]
+    if not cut.turns.has(spot.turn) { fail Fault.wrong_turn }
+    if not is_on_cloth(cut, spot, order.cloth.width) { fail Fault.off_cloth }
+    length = max(length, spot.x + length_of(cut.drawing, spot.turn))
+  }
+
+  for y in 0..order.cloth.width {
+    invariant every done in 0..y {
+      every x: Int { is_cut_once(order.cuts, spots, x, done) }
+    }
+
+    if has_overlap(order.cuts, spots, length, y) { fail Fault.overlap }
+  }
+
+  Layout { order, spots: copy spots, length }
+}
+
+pub fn is_on_cloth(cut: Cut, spot: Spot, cloth_width: Int) -> Bool {
+  spot.x >= 0 and 0 <= spot.y <= cloth_width - width_of(cut.drawing, spot.turn)
+}
+
+// Looks at one row of the cloth, so that a long layout needs little memory.
+fn has_overlap(cuts: [Cut], spots: [Spot], length: Size, y: Int) -> Bool {
+  require spots.size == cuts.size
+  claim if not result {
+    every x: Int { is_cut_once(cuts, spots, x, y) }
+  }
+
+  var is_taken = List.filled(length, false)
+  for i, cut in cuts {
+    invariant every x: Int { is_cut_once(cuts[..i], spots, x, y) }
+    invariant every j in 0..i {
+      every x: Int {
+        if lies_on(cuts[j], spots[j], x, y) { is_taken.get(x) == true }
+      }
+    }
+
+    if not take_cells(edit is_taken, cut, spots[i], y) { return true }
+  }
+
+  false
+}
+
+// Marks the cells that the piece covers in row y. Returns false if one was already taken.
+fn take_cells(edit is_taken: [Bool], cut: Cut, spot: Spot, y: Int) -> Bool {
+  claim every x in 0..is_taken.size {
+    if (old is_taken)[x] { is_taken[x] }
+  }
+
+  claim if result {
+    every x: Int {
+      if lies_on(cut, spot, x, y) { (old is_taken).get(x) == false and is_taken.get(x) == true }
+    }
+  }
+
+  if not spot.y <= y < spot.y + width_of(cut.drawing, spot.turn) { return true }
+  for x in spot.x..spot.x + length_of(cut.drawing, spot.turn) {
+    invariant every at in 0..is_taken.size {
+      if (old is_taken)[at] { is_taken[at] }
+    }
+
+    invariant every at in spot.x..x {
+      if lies_on(cut, spot, at, y) { (old is_taken).get(at) == false and is_taken.get(at) == true }
+    }
+
+    if covers(cut, spot, Cell { x, y }) {
+      if is_taken[x] { return false }
+      is_taken[x] = true
+    }
+  }
+
+  true
+}
