@@ -20,9 +20,14 @@ fn cuffs(call: Str, count: Int) -> Text {
     + `,"pieces":[{"name":"cuff","pair":true,"rows":["##"]}]}]}`
 }
 
-test "a call says how much there is to cut" with scenarios {
+test "a call is answered with a layout" with scenarios {
   with_server(() => {
-    expect send("ann", [cuffs("a", 3)]) == [`{"event":"started","call":"a","pieces":6,"area":12}`]
+    expect send("ann", [cuffs("a", 1)]) == [
+      `{"event":"started","call":"a","pieces":2,"area":4}`,
+      `{"event":"layout","call":"a","length":2,"pieces":[`
+        + `{"size":"S","garment":1,"piece":"cuff","hand":"left","x":0,"y":0,"turn":0},`
+        + `{"size":"S","garment":1,"piece":"cuff","hand":"right","x":0,"y":1,"turn":0}]}`,
+    ]
   })
 }
 

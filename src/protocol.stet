@@ -1,6 +1,8 @@
 // The messages that a cutter and the server exchange. Each is one line of JSON.
 import json { Json }
-import ./order { Cloth, Name, Pattern }
+import ./layout { Layout }
+import ./order { Cloth, Hand, Label, Name, Pattern, Turn }
+import ./placing { Spot }
 
 pub type Request = nest(Nest)
 pub Request is Json { tag = :member("op") }
@@ -8,10 +10,37 @@ pub Request is Json { tag = :member("op") }
 // Opens a call, under a name that the cutter chooses.
 pub data Nest { call: Name, cloth: Cloth, sizes: List<Pattern> }
 
-pub type Event = started(Started) | refused(Refused) | bye(Bye)
+pub type Event = started(Started) | layout(Marker) | refused(Refused) | bye(Bye)
 pub Event is Json { tag = :member("event") }
 
 pub data Started { call: Name, pieces: Int, area: Int }
+
+// A layout as the cutter gets it, which the trade calls a marker.
+pub data Marker { call: Name, length: Int, pieces: List<Placement> }
+
+pub data Placement { size: Name, garment: Int, piece: Name, hand: Hand, x: Int, y: Int, turn: Turn }
+
+pub fn Placement.label(self) -> Label {
+  Label { size: @size, garment: @garment, piece: @piece, hand: @hand }
+}
+
+pub fn Placement.spot(self) -> Spot { Spot { x: @x, y: @y, turn: @turn } }
+
+pub fn Marker.new(call: Name, layout: Layout) -> Marker {
+  // The cutter is told just what was checked.
+  claim result.length == layout.length and result.pieces.size == layout.spots.size
+  claim every i, placement in result.pieces {
+    placement.label() == layout.order.cuts[i].label and placement.spot() == layout.spots[i]
+  }
+
+  pieces = List.filled_by(layout.spots.size, i => {
+    Label { size, garment, piece, hand } = layout.order.cuts[i].label
+    Spot { x, y, turn } = layout.spots[i]
+    Placement { size, garment, piece, hand, x, y, turn }
+  })
+
+  Marker { call, length: layout.length, pieces }
+}
 
 // A request was refused, and changed nothing. `call` is missing if the request didn't name one.
 pub data Refused { call: Name?, reason: Text }

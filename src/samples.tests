@@ -1,4 +1,5 @@
 // Helpers that the tests share.
+import random
 import ./order { Cloth, Order, Pattern, Piece, Turn }
 
 // A piece from its rows, which are written with a / between them.
@@ -9,4 +10,22 @@ pub fn piece(name: Str, rows: Str, turns: [Turn] = [0], pair: Bool = false) -> P
 // An order for garments of one size.
 pub fn order_of(width: Int, pieces: [Piece], count: Int = 1) -> Frozen<Order> {
   Frozen.of(Order(Cloth { width }, [Pattern { name: "S", count, pieces: copy pieces }]))
+}
+
+// A ragged piece of up to `max_side` cells each way, which may have holes and loose parts.
+pub fn random_piece(edit rng: random.Rng, name: Str, max_side: Int) -> Piece {
+  (length, width) = (rng.between(1, max_side), rng.between(1, max_side))
+  var cells = List.filled_by(width, _ => List.filled_by(length, _ => rng.chance(0.7)))
+  for y in [0, width - 1] { cells[y][rng.below(length)] = true }
+  for x in [0, length - 1] { cells[rng.below(width)][x] = true }
+
+  rows = cells.map(row => row.map(is_cloth => if is_cloth { "#" } else { "." }).join(""))
+  all_turns: List<Turn> = [0, 90, 180, 270]
+  Piece { name, rows, pair: rng.chance(0.5), turns: rng.sample(all_turns, rng.between(1, 4)) }
+}
+
+// A small order that can always be laid out.
+pub fn random_order(edit rng: random.Rng) -> Frozen<Order> {
+  pieces = List.filled_by(rng.between(1, 3), i => random_piece(edit rng, "piece {i}", 5))
+  order_of(rng.between(5, 12), pieces, count: rng.between(1, 3))
 }

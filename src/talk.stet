@@ -2,8 +2,11 @@
 import net
 import tasks
 import server/listener
+import ./first_fit
+import ./layout { Layout }
 import ./order { Order }
-import ./protocol { Bye, Event, Refused, Request, Started }
+import ./plan { Plan }
+import ./protocol { Bye, Event, Marker, Refused, Request, Started }
 
 const max_line_size = 4 << 20
 
@@ -25,17 +28,24 @@ pub fn handle_connection(edit connection: listener.Connection) {
       continue
     }
 
-    connection.send(answer(request).line())
+    for event in answer(request) { connection.send(event.line()) }
   }
 }
 
-fn answer(request: Request) -> Event {
+fn answer(request: Request) -> List<Event> {
   :nest(nest) = request
-  order = Order(nest.cloth, nest.sizes) catch refusal {
-    return :refused(Refused { call: nest.call, reason: refusal.reason })
+  plan = Plan(Frozen.of(Order(nest.cloth, nest.sizes))) catch refusal {
+    return [:refused(Refused { call: nest.call, reason: refusal.reason })]
   }
 
-  :started(Started { call: nest.call, pieces: order.cuts.size, area: order.area() })
+  layout = Layout.check(plan.order, first_fit.lay_out(plan)) catch fault {
+    panic("the first layout has a fault: {fault}")
+  }
+
+  [
+    :started(Started { call: nest.call, pieces: plan.piece_count(), area: plan.order.area() }),
+    :layout(Marker(nest.call, layout)),
+  ]
 }
 
 fn bye(reason: Str) -> Text { Event.bye(Bye { reason }).line() }

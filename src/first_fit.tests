@@ -1,0 +1,22 @@
+import random
+import ./layout { Layout }
+import ./order { Refusal }
+import ./samples { order_of, piece, random_order }
+
+test "a piece is turned if that lets it slide further" {
+  hooks = order_of(2, [piece("hook", "###/#..", [0, 180])], count: 2)
+  expect lay_out(Plan(hooks)) == [Spot { x: 0, y: 0, turn: 0 }, Spot { x: 1, y: 0, turn: 180 }]
+}
+
+test "a piece that's too wide is turned if it may be, and is refused if not" {
+  expect lay_out(Plan(order_of(1, [piece("tie", "#/#", [0, 90])])))[0].turn == 90
+  expect Plan(order_of(1, [piece("tie", "#/#", [0, 180])])) fails Refusal {
+    reason: "the tie of garment 1 in size S is wider than the cloth",
+  }
+}
+
+test "the first layout always passes the check" (seed: u32) {
+  var rng = random.new(seed)
+  order = random_order(edit rng)
+  expect Layout.check(order, lay_out(Plan(order))) succeeds
+}
