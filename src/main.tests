@@ -1,12 +1,13 @@
 // These tests run the real main on a simulated network and clock.
-import server/scenarios { checkpoint, send_sigterm, write_bytes }
+import tasks
+import server/scenarios { checkpoint, send_sigterm, wait, write_bytes }
 
 fn with_server(scenario: fn()) {
   scenarios.run(main, settings: ["--listen", "127.0.0.1:8090"], scenario)
 }
 
 // Sends lines on the named connection, which stays open, and returns the lines that come back.
-fn send(connection: Str, lines: [Str]) -> List<Text> {
+fn send(connection: Str, lines: [Text]) -> List<Text> {
   reply = write_bytes(connection, lines.map(line => "{line}\n").join(""), 1s)
   reply.bytes().utf8_lossy().lines().map(line => copy line)
 }
@@ -24,17 +25,72 @@ test "a call is answered with a layout" with scenarios {
   with_server(() => {
     expect send("ann", [cuffs("a", 1)]) == [
       `{"event":"started","call":"a","pieces":2,"area":4}`,
-      `{"event":"layout","call":"a","length":2,"pieces":[`
+      `{"event":"layout","call":"a","layout":1,"length":2,"pieces":[`
         + `{"size":"S","garment":1,"piece":"cuff","hand":"left","x":0,"y":0,"turn":0},`
         + `{"size":"S","garment":1,"piece":"cuff","hand":"right","x":0,"y":1,"turn":0}]}`,
     ]
   })
 }
 
+fn accept(call: Str, layout: Int) -> Text {
+  `{"op":"accept","call":"` + call + `","layout":` + "{layout}}"
+}
+
+fn cancel(call: Str) -> Text { `{"op":"cancel","call":"` + call + `"}` }
+
+fn refusal(call: Str, reason: Str) -> List<Text> {
+  [`{"event":"refused","call":"` + call + `","reason":"` + reason + `"}`]
+}
+
+test "accepting a layout repeats it, and ends just that call" with scenarios {
+  with_server(() => {
+    first = send("ann", [cuffs("a", 1)])
+    _ = send("ann", [cuffs("b", 2)])
+    expect send("ann", [accept("a", 2)]) == refusal("a", "layout 2 isn't on offer")
+    expect send("ann", [accept("a", 1)]) == [first[1].replace(`:"layout"`, `:"accepted"`)]
+    expect send("ann", [accept("a", 1)]) == refusal("a", "no such call is open")
+    expect send("ann", [cancel("b")]) == [`{"event":"canceled","call":"b"}`]
+    expect send("ann", [cancel("b")]) == refusal("b", "no such call is open")
+  })
+}
+
+test "a connection has up to 16 open calls, each with its own name" with scenarios {
+  with_server(() => {
+    opened = send("ann", List.filled_by(16, i => cuffs("{i}", 1)))
+    expect opened.count(line => line.contains("started")) == 16
+    expect send("ann", [cuffs("3", 1)]) == refusal("3", "that call is already open")
+    expect send("ann", [cuffs("a", 1)]) == refusal("a", "a connection has at most 16 open calls")
+    expect send("ann", [cancel("3"), cuffs("a", 1)])[1].contains("started")
+  })
+}
+
+test "cutters who use the same name at once each get their own layout" with scenarios {
+  with_server(() => {
+    replies = simulate(only: [], () => tasks.map_index(3, i => {
+      send("cutter {i}", [cuffs("a", i + 1), accept("a", 1)])
+    }))
+
+    for i, lines in replies {
+      expect lines[lines.size - 1].starts_with(
+        `{"event":"accepted","call":"a","layout":1,"length":` + "{2 * (i + 1)},"
+      )
+    }
+  })
+}
+
+test "only a connection with no open call is closed for being idle" with scenarios {
+  with_server(() => {
+    _ = send("ann", [cuffs("a", 1)])
+    _ = send("bo", [cuffs("a", 1), cancel("a")])
+    wait(1h)
+    expect send("ann", [accept("a", 1)])[0].contains("accepted")
+    expect send("bo", []) == [`{"event":"bye","reason":"the connection was idle for too long"}`]
+  })
+}
+
 test "a mistaken request is refused, and the connection stays open" with scenarios {
   with_server(() => {
-    expect send("ann", [cuffs("a", 0)])
-      == [`{"event":"refused","call":"a","reason":"a mix has 1 to 500 pieces to cut"}`]
+    expect send("ann", [cuffs("a", 0)]) == refusal("a", "a mix has 1 to 500 pieces to cut")
     expect send("ann", [cuffs("a", -1)])
       == [`{"event":"refused","call":"a","reason":"\"sizes[0].count\": must be 0 to 500"}`]
     expect send("ann", [cuffs("a", 1).replace("pair", "piar")])[0].contains("piar")

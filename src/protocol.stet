@@ -1,22 +1,42 @@
 // The messages that a cutter and the server exchange. Each is one line of JSON.
 import json { Json }
-import ./layout { Layout }
+import ./call { Offer }
 import ./order { Cloth, Hand, Label, Name, Pattern, Turn }
 import ./placing { Spot }
 
-pub type Request = nest(Nest)
+pub type Request = nest(Nest) | accept(Accept) | cancel(CallName)
 pub Request is Json { tag = :member("op") }
 
 // Opens a call, under a name that the cutter chooses.
 pub data Nest { call: Name, cloth: Cloth, sizes: List<Pattern> }
 
-pub type Event = started(Started) | layout(Marker) | refused(Refused) | bye(Bye)
+// The layout is named by its number, since a newer one may be on its way to the cutter.
+pub data Accept { call: Name, layout: Int }
+
+pub data CallName { call: Name }
+
+pub fn Request.call(self) -> Name {
+  match self {
+    :nest(nest) => nest.call
+    :accept(accept) => accept.call
+    :cancel(named) => named.call
+  }
+}
+
+pub type Event =
+  | started(Started)
+  | layout(Marker)
+  | accepted(Marker)
+  | canceled(CallName)
+  | refused(Refused)
+  | bye(Bye)
+
 pub Event is Json { tag = :member("event") }
 
 pub data Started { call: Name, pieces: Int, area: Int }
 
 // A layout as the cutter gets it, which the trade calls a marker.
-pub data Marker { call: Name, length: Int, pieces: List<Placement> }
+pub data Marker { call: Name, layout: Int, length: Int, pieces: List<Placement> }
 
 pub data Placement { size: Name, garment: Int, piece: Name, hand: Hand, x: Int, y: Int, turn: Turn }
 
@@ -26,20 +46,22 @@ pub fn Placement.label(self) -> Label {
 
 pub fn Placement.spot(self) -> Spot { Spot { x: @x, y: @y, turn: @turn } }
 
-pub fn Marker.new(call: Name, layout: Layout) -> Marker {
+pub fn Marker.new(call: Name, offer: Offer) -> Marker {
   // The cutter is told just what was checked.
-  claim result.length == layout.length and result.pieces.size == layout.spots.size
+  claim result.call == call and result.layout == offer.number
+  claim result.length == offer.layout.length and result.pieces.size == offer.layout.spots.size
   claim every i, placement in result.pieces {
-    placement.label() == layout.order.cuts[i].label and placement.spot() == layout.spots[i]
+    placement.label() == offer.layout.order.cuts[i].label
+      and placement.spot() == offer.layout.spots[i]
   }
 
-  pieces = List.filled_by(layout.spots.size, i => {
-    Label { size, garment, piece, hand } = layout.order.cuts[i].label
-    Spot { x, y, turn } = layout.spots[i]
+  pieces = List.filled_by(offer.layout.spots.size, i => {
+    Label { size, garment, piece, hand } = offer.layout.order.cuts[i].label
+    Spot { x, y, turn } = offer.layout.spots[i]
     Placement { size, garment, piece, hand, x, y, turn }
   })
 
-  Marker { call, length: layout.length, pieces }
+  Marker { call, layout: offer.number, length: offer.layout.length, pieces }
 }
 
 // A request was refused, and changed nothing. `call` is missing if the request didn't name one.

@@ -1,51 +1,52 @@
 // Handles one connection: it reads each request, and sends the events that follow from it.
+import cores
 import net
 import tasks
 import server/listener
-import ./first_fit
-import ./layout { Layout }
-import ./order { Order }
-import ./plan { Plan }
-import ./protocol { Bye, Event, Marker, Refused, Request, Started }
+import ./protocol { BadLine, Bye, Event }
+import ./session { Session, max_calls }
 
 const max_line_size = 4 << 20
 
+// How long a connection may be silent while it has no open call.
+const idle_timeout = 10m
+
 pub const options: listener.Options = listener.Options {
   shutdown_timeout: 4s,
+  read_timeout: 60s,
   files_per_connection: 0,
   memory_per_connection: 64 << 20,
   limits: tasks.Limits { cpu: :per_slice(10s), memory: 512 << 20 },
 }
 
 pub fn handle_connection(edit connection: listener.Connection) {
+  var session = Session()
   loop {
+    // A cutter may think for as long as they like. TCP keepalive drops one who has gone.
+    connection.idle_timeout = if session.has_calls() { forever } else { idle_timeout }
     connection.mark_idle()  // A shutdown doesn't wait for a connection that is between requests.
-    request = protocol.parse_request(
-      connection.read_line(max_line_size)
-    ) catch protocol.BadLine(bad) {
+
+    events = answer(edit session, connection.read_line(max_line_size)) catch BadLine(bad) {
       :mistaken(refused) = bad else return connection.send(bye("that line isn't a request"))
-      connection.send(Event.refused(refused).line())
-      continue
+      [Event.refused(refused)]
     }
 
-    for event in answer(request) { connection.send(event.line()) }
+    // A cutter may send all of their calls before reading anything.
+    lines = events.map(event => event.line()).join("")
+    connection.send_while_reading(lines, max_calls * max_line_size)
   }
 }
 
-fn answer(request: Request) -> List<Event> {
-  :nest(nest) = request
-  plan = Plan(Frozen.of(Order(nest.cloth, nest.sizes))) catch refusal {
-    return [:refused(Refused { call: nest.call, reason: refusal.reason })]
-  }
+// A large request takes a while, so a helper thread answers it, and other cutters don't wait.
+fn answer(edit session: Session, line: [u8]) -> List<Event> {
+  (changed, events) = cores.compute(() => {
+    var draft = copy session
+    replies = draft.answer(protocol.parse_request(line))
+    (draft, replies)
+  }) else fail listener.EndReason.draining
 
-  layout = Layout.check(plan.order, first_fit.lay_out(plan)) catch fault {
-    panic("the first layout has a fault: {fault}")
-  }
-
-  [
-    :started(Started { call: nest.call, pieces: plan.piece_count(), area: plan.order.area() }),
-    :layout(Marker(nest.call, layout)),
-  ]
+  session = changed
+  events
 }
 
 fn bye(reason: Str) -> Text { Event.bye(Bye { reason }).line() }

@@ -1,0 +1,65 @@
+// One connection's open calls, and what each request does to them. Nothing here waits.
+import ./call { Call }
+import ./order { Name, Order, Refusal }
+import ./protocol { Accept, CallName, Event, Marker, Nest, Refused, Request, Started }
+
+pub const max_calls = 16
+
+// A session is copied to a helper thread and back for each request, so its calls are frozen.
+pub type Session { calls: Map<Name, Frozen<Call>> = Map() }
+  claim @calls.size <= max_calls
+
+pub fn Session.new() -> Session { Session {} }
+
+pub fn Session.has_calls(self) -> Bool { not @calls.is_empty() }
+
+pub fn Session.answer(edit self, request: Request) -> List<Event> {
+  // A request touches only the call that it names, and one that's refused changes nothing.
+  claim every other: Name {
+    if other != request.call() { identical(@calls.get(other), (old @calls).get(other)) }
+  }
+
+  claim if result is [:refused(_)] { identical(self, old self) }
+
+  match request {
+    :nest(nest) => @open(nest)
+    :accept(accept) => @accept(accept)
+    :cancel(named) => @cancel(named)
+  } catch refusal {
+    [:refused(Refused { call: request.call(), reason: refusal.reason })]
+  }
+}
+
+fn Session.open(edit self, nest: Nest) -> List<Event> fails Refusal {
+  if @calls.has(nest.call) { fail Refusal { reason: "that call is already open" } }
+  if @calls.size >= max_calls {
+    fail Refusal { reason: "a connection has at most {max_calls} open calls" }
+  }
+
+  call = Frozen.of(Call(Order(nest.cloth, nest.sizes)))
+  @calls[nest.call] = call
+  [
+    :started(Started {
+      call: nest.call,
+      pieces: call.plan.piece_count(),
+      area: call.plan.order.area(),
+    }),
+    :layout(Marker(nest.call, call.best())),
+  ]
+}
+
+fn Session.accept(edit self, accept: Accept) -> List<Event> fails Refusal {
+  offer = @find(accept.call).offer(accept.layout)
+  @calls.swap_remove(accept.call)
+  [:accepted(Marker(accept.call, offer))]
+}
+
+fn Session.cancel(edit self, named: CallName) -> List<Event> fails Refusal {
+  _ = @find(named.call)
+  @calls.swap_remove(named.call)
+  [:canceled(named)]
+}
+
+fn Session.find(self, name: Name) -> Frozen<Call> fails Refusal {
+  @calls.get(name) else fail Refusal { reason: "no such call is open" }
+}
