@@ -1,6 +1,8 @@
 // These tests run the real main on a simulated network and clock.
+import json
 import tasks
-import server/scenarios { checkpoint, send_sigterm, wait, write_bytes }
+import server/scenarios { checkpoint, send_sigterm, wait, write_bytes, write_bytes_until }
+import ./protocol { Event, Marker }
 
 fn with_server(scenario: fn()) {
   scenarios.run(main, settings: ["--listen", "127.0.0.1:8090"], scenario)
@@ -28,7 +30,29 @@ test "a call is answered with a layout" with scenarios {
       `{"event":"layout","call":"a","layout":1,"length":2,"pieces":[`
         + `{"size":"S","garment":1,"piece":"cuff","hand":"left","x":0,"y":0,"turn":0},`
         + `{"size":"S","garment":1,"piece":"cuff","hand":"right","x":0,"y":1,"turn":0}]}`,
+      `{"event":"resting","call":"a","why":"shortest_possible"}`,
     ]
+  })
+}
+
+// A request for bars whose first layout is 7 long. They fit in 6 with no waste, or with
+// `has_spare_row` they still need 6, but the search can't tell that and goes on.
+fn bars(call: Str, has_spare_row: Bool = false, more: Str = "") -> Text {
+  width = if has_spare_row { 5 } else { 4 }
+  `{"op":"nest","call":"`
+    + call
+    + `","cloth":{"width":`
+    + "{width}"
+    + `},"sizes":[`
+    + `{"name":"L","count":2,"pieces":[{"name":"bar","rows":["###","###"]}]},`
+    + `{"name":"S","count":3,"pieces":[{"name":"bar","rows":["##","##"]}]}]`
+    + more
+    + "}"
+}
+
+fn layouts_in(lines: [Text], call: Str) -> List<Marker> {
+  lines.filter_map(line => {
+    if json.decode<Event>(line) is :layout(marker) and marker.call == call { marker } else { none }
   })
 }
 
@@ -51,6 +75,39 @@ test "accepting a layout repeats it, and ends just that call" with scenarios {
     expect send("ann", [accept("a", 1)]) == refusal("a", "no such call is open")
     expect send("ann", [cancel("b")]) == [`{"event":"canceled","call":"b"}`]
     expect send("ann", [cancel("b")]) == refusal("b", "no such call is open")
+  })
+}
+
+test "shorter layouts stream back for several calls at once" with scenarios {
+  with_server(() => {
+    lines = send("ann", [bars("a"), bars("b", has_spare_row: true, more: `,"patience":50`)])
+    for call in ["a", "b"] {
+      expect layouts_in(lines, call).map(marker => (marker.layout, marker.length))
+        == [(1, 7), (2, 6)]
+    }
+
+    expect lines.filter(line => line.contains("resting")) == [
+      `{"event":"resting","call":"a","why":"shortest_possible"}`,
+      `{"event":"resting","call":"b","why":"out_of_patience"}`,
+    ]
+  })
+}
+
+test "an earlier layout can still be accepted" with scenarios {
+  with_server(() => {
+    layouts = layouts_in(send("ann", [bars("a")]), "a")
+    expect layouts.size == 2
+    expect send("ann", [accept("a", 1)]) == [json.encode(Event.accepted(layouts[0]))]
+  })
+}
+
+test "a search that would go on forever ends when a layout is accepted" with scenarios {
+  with_server(() => {
+    request = bars("a", has_spare_row: true) + "\n"
+    _ = write_bytes_until("ann", request, 1s, reply => reply.contains(`"layout":2`))
+    expect send("ann", [accept("a", 2)]).map(line => line.contains("accepted")) == [true]
+    wait(1h)
+    expect send("ann", []).map(line => line.contains("idle")) == [true]
   })
 }
 

@@ -8,7 +8,13 @@ const lanes = 16
 
 // Strand k holds the kth run of cloth in each row. Most pieces have one strand, and a neckline or
 // an armhole adds a short second one.
-pub type Outline { pub readonly length: Int, pub readonly width: Int, strands: List<Strand> }
+pub type Outline {
+  pub readonly length: Int,
+  pub readonly width: Int,
+  // Grows slowly with the piece's size. A clash between large pieces is the hardest to clear.
+  pub readonly heft: F64,
+  strands: List<Strand>,
+}
 
 // Row `top + k` has cloth from `starts[k]` up to `ends[k]`. Both are 0 if the row has no such run,
 // and in the `lanes` extra rows after `bottom`, which let a comparison run past the end.
@@ -19,11 +25,12 @@ data Run { start: i16 = 0, end: i16 = 0 }
 pub fn Outline.new(cut: Cut, turn: Turn) -> Outline {
   (length, width) = (length_of(cut.drawing, turn), width_of(cut.drawing, turn))
   rows = List.filled_by(width, y => runs_in_row(cut, turn, y))
+  heft = F64(length * width).pow(0.375)
 
   var strands = List<Strand>()
   loop {
     k = strands.size
-    top = rows.find_where(row => row.size > k) else return Outline { length, width, strands }
+    top = rows.find_where(row => row.size > k) else return Outline { length, width, heft, strands }
     bottom = 1 + (rows.find_last_where(row => row.size > k) else panic("the top row has one"))
     runs = rows[top..bottom].map(row => row.get(k) else Run {}) + List.filled(lanes, Run {})
     (starts, ends) = (runs.map(run => run.start), runs.map(run => run.end))
@@ -52,6 +59,11 @@ pub simd fn Outline.overlap(self, other: Outline, dx: Int, dy: Int) -> Int {
   }
 
   cells
+}
+
+// The most rows that `overlap` can have to compare.
+pub fn Outline.work_to_compare(self, other: Outline) -> Int {
+  @strands.size * other.strands.size * min(@width, other.width)
 }
 
 // The operators that wrap spare the loop its guards. Nothing does wrap, since no piece is over 1024

@@ -4,7 +4,12 @@ import ./outline { Outline }
 import ./placing
 
 // A piece is known by its position in the order's cuts.
-pub type Plan { pub readonly order: Frozen<Order>, parts: List<Part> }
+pub type Plan {
+  pub readonly order: Frozen<Order>,
+  // No layout is shorter than this, though there may be none that's this short.
+  pub readonly least_length: Int,
+  parts: List<Part>,
+}
 
 // `turns` are those in which the piece fits across the cloth. `outlines` has one for each of them,
 // at `turn / 90`, and all of a size's garments share them.
@@ -27,7 +32,13 @@ pub fn Plan.new(order: Frozen<Order>) -> Plan fails Refusal {
     fail Refusal { reason: "{order.cuts[piece].label} is wider than the cloth" }
   }
 
-  Plan { order, parts }
+  var least_length = order.area().ceil_div(order.cloth.width)
+  for piece, part in parts {
+    lengths = part.turns.map(turn => placing.length_of(order.cuts[piece].drawing, turn))
+    least_length = max(least_length, lengths.min() else panic("the piece has a turn"))
+  }
+
+  Plan { order, least_length, parts }
 }
 
 pub fn Plan.piece_count(self) -> Size { @parts.size }

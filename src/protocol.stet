@@ -1,6 +1,6 @@
 // The messages that a cutter and the server exchange. Each is one line of JSON.
 import json { Json }
-import ./call { Offer }
+import ./call { Offer, Patience, Rest }
 import ./order { Cloth, Hand, Label, Name, Pattern, Turn }
 import ./placing { Spot }
 
@@ -8,7 +8,7 @@ pub type Request = nest(Nest) | accept(Accept) | cancel(CallName)
 pub Request is Json { tag = :member("op") }
 
 // Opens a call, under a name that the cutter chooses.
-pub data Nest { call: Name, cloth: Cloth, sizes: List<Pattern> }
+pub data Nest { call: Name, cloth: Cloth, sizes: List<Pattern>, patience: Patience? }
 
 // The layout is named by its number, since a newer one may be on its way to the cutter.
 pub data Accept { call: Name, layout: Int }
@@ -26,6 +26,7 @@ pub fn Request.call(self) -> Name {
 pub type Event =
   | started(Started)
   | layout(Marker)
+  | resting(Resting)
   | accepted(Marker)
   | canceled(CallName)
   | refused(Refused)
@@ -63,6 +64,9 @@ pub fn Marker.new(call: Name, offer: Offer) -> Marker {
 
   Marker { call, layout: offer.number, length: offer.layout.length, pieces }
 }
+
+// No more layouts are coming. The call stays open.
+pub data Resting { call: Name, why: Rest }
 
 // A request was refused, and changed nothing. `call` is missing if the request didn't name one.
 pub data Refused { call: Name?, reason: Text }

@@ -1,7 +1,9 @@
-// One connection's open calls, and what each request does to them. Nothing here waits.
+// One connection's open calls, and what each request does to them.
+import cores
+import tasks
 import ./call { Call }
 import ./order { Name, Order, Refusal }
-import ./protocol { Accept, CallName, Event, Marker, Nest, Refused, Request, Started }
+import ./protocol { Accept, CallName, Event, Marker, Nest, Refused, Request, Resting, Started }
 
 pub const max_calls = 16
 
@@ -36,7 +38,7 @@ fn Session.open(edit self, nest: Nest) -> List<Event> fails Refusal {
     fail Refusal { reason: "a connection has at most {max_calls} open calls" }
   }
 
-  call = Frozen.of(Call(Order(nest.cloth, nest.sizes)))
+  call = Frozen.of(Call(Order(nest.cloth, nest.sizes), nest.patience))
   @calls[nest.call] = call
   [
     :started(Started {
@@ -45,7 +47,7 @@ fn Session.open(edit self, nest: Nest) -> List<Event> fails Refusal {
       area: call.plan.order.area(),
     }),
     :layout(Marker(nest.call, call.best())),
-  ]
+  ] + news_of_rest(nest.call, call)
 }
 
 fn Session.accept(edit self, accept: Accept) -> List<Event> fails Refusal {
@@ -62,4 +64,34 @@ fn Session.cancel(edit self, named: CallName) -> List<Event> fails Refusal {
 
 fn Session.find(self, name: Name) -> Frozen<Call> fails Refusal {
   @calls.get(name) else fail Refusal { reason: "no such call is open" }
+}
+
+fn news_of_rest(name: Name, call: Call) -> List<Event> {
+  if call.rest() is some(why) { [:resting(Resting { call: name, why })] } else { [] }
+}
+
+pub fn Session.is_searching(self) -> Bool { @calls.any((_, call) => call.rest() is none) }
+
+// Gives each call that's searching one slice, all at once on helper threads. Returns none if the
+// task was canceled.
+pub fn Session.advance(edit self) -> List<Event>? {
+  names = @calls.keys().filter(name => @calls[name].rest() is none)
+  slices = tasks.map(names, name => {
+    call = @calls[name]
+    cores.compute(() => {
+      var draft = copy call.value
+      is_shorter = draft.advance()
+      (Frozen.of(draft), is_shorter)
+    })
+  })
+
+  var events = List<Event>()
+  for i, name in names {
+    (call, is_shorter) = try slices[i]
+    if is_shorter { events.push(:layout(Marker(name, call.best()))) }
+    events.append(news_of_rest(name, call))
+    @calls[name] = call
+  }
+
+  events
 }

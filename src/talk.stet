@@ -11,6 +11,8 @@ const max_line_size = 4 << 20
 // How long a connection may be silent while it has no open call.
 const idle_timeout = 10m
 
+const never_woken = tasks.Notify.new()
+
 pub const options: listener.Options = listener.Options {
   shutdown_timeout: 4s,
   read_timeout: 60s,
@@ -26,15 +28,25 @@ pub fn handle_connection(edit connection: listener.Connection) {
     connection.idle_timeout = if session.has_calls() { forever } else { idle_timeout }
     connection.mark_idle()  // A shutdown doesn't wait for a connection that is between requests.
 
-    events = answer(edit session, connection.read_line(max_line_size)) catch BadLine(bad) {
-      :mistaken(refused) = bad else return connection.send(bye("that line isn't a request"))
-      [Event.refused(refused)]
+    // Requests and slices of search take turns, so no layout from before a request follows its
+    // reply.
+    events = if session.is_searching() and not has_input(edit connection) {
+      session.advance() else fail listener.EndReason.draining
+    } else {
+      answer(edit session, connection.read_line(max_line_size)) catch BadLine(bad) {
+        :mistaken(refused) = bad else return connection.send(bye("that line isn't a request"))
+        [Event.refused(refused)]
+      }
     }
 
     // A cutter may send all of their calls before reading anything.
     lines = events.map(event => event.line()).join("")
     connection.send_while_reading(lines, max_calls * max_line_size)
   }
+}
+
+fn has_input(edit connection: listener.Connection) -> Bool {
+  connection.wait_for_input_or(never_woken, 1ms, () => false) is :input
 }
 
 // A large request takes a while, so a helper thread answers it, and other cutters don't wait.

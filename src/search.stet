@@ -1,0 +1,107 @@
+// Looks for shorter layouts. An attempt squeezes the best layout onto a shorter length of cloth,
+// and then moves the pieces that clash, in sweeps, until none does or it's getting nowhere.
+import random { Rng }
+import ./board { Board }
+import ./placing { Spot }
+import ./plan { Plan }
+import ./slide
+
+// An attempt is given up after this many sweeps that don't make its clashes milder.
+const max_stale_sweeps = 400
+
+pub type Search {
+  plan: Frozen<Plan>,
+  rng: Rng,
+  best: List<Spot>,
+  best_length: Int,
+  // How much shorter the attempt is than the best layout. It's halved when an attempt fails.
+  squeeze: Int,
+  attempt: Attempt?,
+  // How many moves have been made since the best layout was found.
+  pub readonly idle_moves: Int = 0,
+}
+
+data Attempt {
+  board: Board,
+  unmoved: List<Int> = [],  // the pieces that this sweep has yet to move
+  mildest: F64 = F64.infinity(),
+  stale_sweeps: Int = 0,
+}
+
+pub fn Search.new(plan: Frozen<Plan>, spots: [Spot]) -> Search {
+  best_length = length_taken(plan, spots)
+  Search {
+    plan,
+    rng: random.new(1),
+    best: copy spots,
+    best_length,
+    squeeze: best_length.ceil_div(64),
+    attempt: none,
+  }
+}
+
+fn length_taken(plan: Plan, spots: [Spot]) -> Int {
+  var length = 0
+  for piece, spot in spots {
+    length = max(length, spot.x + plan.outline(piece, spot.turn).length)
+  }
+
+  length
+}
+
+// Whether it's certain that no layout is shorter.
+pub fn Search.is_at_shortest(self) -> Bool { @best_length <= @plan.least_length }
+
+// Takes one small step, and adds its effort to `work`. Returns true if it found a shorter layout.
+pub fn Search.step(edit self, edit work: Int) -> Bool {
+  edit attempt = @attempt else {
+    @attempt = Attempt { board: @squeezed_board() }
+    return false
+  }
+
+  if attempt.unmoved.pop() is some(piece) {
+    slide.move_piece(@plan, edit attempt.board, piece, edit @rng, edit work)
+    @idle_moves += 1
+    return false
+  }
+
+  survey = attempt.board.reweigh(edit work)
+  if survey.pieces.is_empty() {
+    @best = attempt.board.spots
+    @best_length = length_taken(@plan, @best)
+    @attempt = none
+    @idle_moves = 0
+    return true
+  }
+
+  attempt.unmoved = survey.pieces
+  @rng.shuffle(edit attempt.unmoved)
+  attempt.stale_sweeps = if survey.severity < attempt.mildest {
+    0
+  } else {
+    attempt.stale_sweeps + 1
+  }
+
+  attempt.mildest = min(attempt.mildest, survey.severity)
+  if attempt.stale_sweeps >= max_stale_sweeps {
+    @squeeze = @squeeze.ceil_div(2)
+    @attempt = none
+  }
+
+  false
+}
+
+// Takes a strip out of the best layout at a random place, and closes up the pieces beyond it.
+fn Search.squeezed_board(edit self) -> Board {
+  length = max(@best_length - @squeeze, @plan.least_length)
+  (strip_at, strip) = (@rng.below(@best_length), @best_length - length)
+  spots = @best.map(spot => if spot.x >= strip_at {
+    Spot { ..spot, x: max(spot.x - strip, 0) }
+  } else {
+    spot
+  })
+
+  Board(@plan, spots, length)
+}
+
+pub fn Search.best_spots(self) -> [Spot] { @best }
