@@ -1,7 +1,7 @@
 // The rules of a layout. The search only proposes spots, and the check here decides.
 import ./drawing { Cell }
-import ./order { Cut, Order }
-import ./placing { Spot, covers, length_of, lies_on, place, width_of }
+import ./order { Cut, Join, Order, Plaid }
+import ./placing { Spot, covers, length_of, lies_on, on_cloth, place, width_of }
 
 // A spot for each of an order's cuts, in the same order, and the length of cloth that they take.
 pub type Layout {
@@ -13,6 +13,9 @@ pub type Layout {
   claim every i, cut in @order.cuts { cut.turns.has(@spots[i].turn) }
   claim every i, cut in @order.cuts { stays_within(cut, @spots[i], @length, @order.cloth.width) }
   claim every x: Int, y: Int { is_cut_once(@order.cuts, @spots, x, y) }
+  claim if @order.cloth.plaid is some(plaid) {
+    every join in @order.joins { is_matched(plaid, @order.cuts, @spots, join) }
+  }
 
 spec fn stays_within(cut: Cut, spot: Spot, length: Int, width: Int) -> Bool {
   every x: Int, y: Int {
@@ -29,7 +32,17 @@ spec fn is_cut_once(cuts: [Cut], spots: [Spot], x: Int, y: Int) -> Bool {
   }
 }
 
-pub type Fault = wrong_count | wrong_turn | off_cloth | overlap
+// The marks are a whole number of repeats apart, and the plaid runs the same way on both pieces.
+spec fn is_matched(plaid: Plaid, cuts: [Cut], spots: [Spot], join: Join) -> Bool {
+  if max(join.a.cut, join.b.cut) >= min(cuts.size, spots.size) { return false }
+  a = place(cuts[join.a.cut], spots[join.a.cut], join.a.cell)
+  b = place(cuts[join.b.cut], spots[join.b.cut], join.b.cell)
+  (a.0 - b.0) % plaid.along == 0
+    and (a.1 - b.1) % plaid.across == 0
+    and spots[join.a.cut].turn == spots[join.b.cut].turn
+}
+
+pub type Fault = wrong_count | wrong_turn | off_cloth | overlap | plaid_mismatch
 
 pub fn Layout.check(order: Frozen<Order>, spots: [Spot]) -> Layout fails Fault {
   claim if succeeds { result.order == order and result.spots == spots }
@@ -57,11 +70,26 @@ pub fn Layout.check(order: Frozen<Order>, spots: [Spot]) -> Layout fails Fault {
     if has_overlap(order.cuts, spots, length, y) { fail Fault.overlap }
   }
 
+  if order.cloth.plaid is some(plaid) {
+    if not order.joins.all(join => matches(plaid, order.cuts, spots, join)) {
+      fail Fault.plaid_mismatch
+    }
+  }
+
   Layout { order, spots: copy spots, length }
 }
 
 pub fn is_on_cloth(cut: Cut, spot: Spot, cloth_width: Int) -> Bool {
   spot.x >= 0 and 0 <= spot.y <= cloth_width - width_of(cut.drawing, spot.turn)
+}
+
+fn matches(plaid: Plaid, cuts: [Cut], spots: [Spot], join: Join) -> Bool {
+  claim result == is_matched(plaid, cuts, spots, join)
+
+  (spot_a, spot_b) = (spots[join.a.cut], spots[join.b.cut])
+  a = on_cloth(cuts[join.a.cut], spot_a, join.a.cell)
+  b = on_cloth(cuts[join.b.cut], spot_b, join.b.cell)
+  spot_a.turn == spot_b.turn and (a.x - b.x) % plaid.along == 0 and (a.y - b.y) % plaid.across == 0
 }
 
 // Looks at one row of the cloth, so that a long layout needs little memory.

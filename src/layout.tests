@@ -1,5 +1,5 @@
-import ./order { Turn }
-import ./samples { order_of, piece }
+import ./order { Seam, Turn }
+import ./samples { mark, order_of, piece, plaid_order }
 
 fn at(x: Int, y: Int, turn: Turn = 0) -> Spot { Spot { x, y, turn } }
 
@@ -28,4 +28,14 @@ test "a piece may lie in another's hole" {
   } else {
     expect Layout.check(order, [at(0, 0), at(x, y)]) fails :overlap
   }
+}
+
+test "a seam's marks have to be whole repeats apart, on pieces that are turned alike" {
+  // The mark is in the left front's top row, and so in the right front's bottom row.
+  seam = Seam { a: mark("front", 0, 0, :left), b: mark("front", 0, 0, :right) }
+  order = plaid_order(9, [piece("front", "##/#.", [0, 180], pair: true)], [seam])
+  expect Layout.check(order, [at(1, 1), at(each(5, 9), each(0, 3, 6))]) succeeds
+  expect Layout.check(order, [at(1, 1), at(each(4, 6, 7), 0)]) fails :plaid_mismatch
+  expect Layout.check(order, [at(1, 1), at(5, each(1, 2))]) fails :plaid_mismatch
+  expect Layout.check(order, [at(1, 1), at(4, 1, 180)]) fails :plaid_mismatch
 }

@@ -1,9 +1,12 @@
 // What the cutter asks for in one call, and the list of pieces to cut that follows from it.
 import json { Json }
-import ./drawing { Drawing, Extent }
+import ./drawing { Cell, Drawing, Extent }
 
 // The most pieces that one layout may hold.
 pub const max_cuts = 500
+
+// The most pairs of marks that one layout may have to match.
+const max_joins = 4000
 
 pub type Name = Text where 1 <= it.size <= 64, "must be 1 to 64 bytes"
 
@@ -13,14 +16,28 @@ pub type Turn = Int where it is 0 | 90 | 180 | 270, "must be 0, 90, 180 or 270"
 // A left or a single piece is cut as it was drawn, and a right one is its mirror image.
 pub type Hand = single | left | right
 
-pub data Cloth is Json { width: Extent }
+// The plaid repeats after this many cells, along the roll and across it.
+pub data Plaid is Json { along: Extent, across: Extent }
+
+pub data Cloth is Json { width: Extent, plaid: Plaid? = none }
 
 pub data Piece is Json { name: Name, rows: List<Text>, pair: Bool = false, turns: List<Turn> = [0] }
+
+// A cell of a piece's drawing. On a right piece, it's mirrored along with the rest.
+pub data Mark is Json { piece: Name, hand: Hand = :single, x: Int, y: Int }
+
+// Two marks that are sewn together, and so have to be cut from the same point of the plaid.
+pub data Seam is Json { a: Mark, b: Mark }
 
 pub type GarmentCount = Int where 0 <= it <= max_cuts
 
 // One size in a mix: the pieces of one garment, and how many garments to make.
-pub data Pattern is Json { name: Name, count: GarmentCount, pieces: List<Piece> }
+pub data Pattern is Json {
+  name: Name,
+  count: GarmentCount,
+  pieces: List<Piece>,
+  seams: List<Seam> = [],
+}
 
 // Names one piece to cut. A size's garments are numbered from 1.
 pub data Label { size: Name, garment: Int, piece: Name, hand: Hand }
@@ -35,7 +52,16 @@ Label is Shown {
 // One piece to cut.
 pub data Cut { label: Label, drawing: Frozen<Drawing>, turns: List<Turn> }
 
-pub type Order { pub readonly cloth: Cloth, pub readonly cuts: List<Cut> }
+// A seam of one garment. `cut` is a position in the order's cuts.
+pub data Join { a: CutMark, b: CutMark }
+pub data CutMark { cut: Size, cell: Cell }
+
+pub type Order {
+  pub readonly cloth: Cloth,
+  pub readonly cuts: List<Cut>,
+  pub readonly joins: List<Join>,
+}
+  claim every join in @joins { join.a.cut < @cuts.size and join.b.cut < @cuts.size }
 
 // Why the cutter's request can't be met, in words for the cutter.
 pub data Refusal { reason: Text }
@@ -48,11 +74,20 @@ pub fn Order.new(cloth: Cloth, sizes: [Pattern]) -> Order fails Refusal {
     }
   }
 
+  // Every garment has each of its size's seams.
+  claim if succeeds {
+    every size in sizes { has_seams(result.cuts, result.joins, size) }
+  }
+
   claim if succeeds { result.cloth == cloth }
 
   check_names(sizes)
   if not 1 <= sizes.sum(size => size.count * size.cut_count()) <= max_cuts {
     fail Refusal { reason: "a mix has 1 to {max_cuts} pieces to cut" }
+  }
+
+  if sizes.sum(size => size.count * size.seams.size) > max_joins {
+    fail Refusal { reason: "a mix has at most {max_joins} seams" }
   }
 
   var cuts = List<Cut>()
@@ -72,7 +107,15 @@ pub fn Order.new(cloth: Cloth, sizes: [Pattern]) -> Order fails Refusal {
     }
   }
 
-  Order { cloth, cuts }
+  var joins = List<Join>()
+  for at, size in sizes {
+    invariant every join in joins { join.a.cut < cuts.size and join.b.cut < cuts.size }
+    invariant every done in sizes[..at] { has_seams(cuts, joins, done) }
+
+    joins.append(joins_of(size, cuts))
+  }
+
+  Order { cloth, cuts, joins }
 }
 
 spec fn times_listed(cuts: [Cut], label: Label) -> Int { cuts.count(cut => cut.label == label) }
@@ -86,6 +129,25 @@ spec fn calls_for(size: Pattern, piece: Piece, label: Label) -> Bool {
     and label.piece == piece.name
     and 1 <= label.garment <= size.count
     and (label.hand is :single) != piece.pair
+}
+
+spec fn has_seams(cuts: [Cut], joins: [Join], size: Pattern) -> Bool {
+  every garment in 1..size.count + 1 {
+    every seam in size.seams { has_seam(cuts, joins, size, garment, seam) }
+  }
+}
+
+spec fn has_seam(cuts: [Cut], joins: [Join], size: Pattern, garment: Int, seam: Seam) -> Bool {
+  any join in joins {
+    is_mark(cuts, join.a, size, garment, seam.a) and is_mark(cuts, join.b, size, garment, seam.b)
+  }
+}
+
+spec fn is_mark(cuts: [Cut], found: CutMark, size: Pattern, garment: Int, mark: Mark) -> Bool {
+  found.cut < cuts.size
+    and cuts[found.cut].label
+      == Label { size: size.name, garment, piece: mark.piece, hand: mark.hand }
+    and (found.cell.x, found.cell.y) == (mark.x, mark.y)
 }
 
 fn Pattern.cut_count(self) -> Int {
@@ -138,6 +200,51 @@ fn cuts_of(size: Pattern, piece: Piece) -> List<Cut> fails Refusal {
 
 fn refuse(size: Pattern, piece: Piece, advice: Str) -> Refusal {
   Refusal { reason: "the {piece.name} in size {size.name}: {advice}" }
+}
+
+fn joins_of(size: Pattern, cuts: [Cut]) -> List<Join> fails Refusal {
+  claim if succeeds { has_seams(cuts, result, size) }
+  claim if succeeds {
+    every join in result { join.a.cut < cuts.size and join.b.cut < cuts.size }
+  }
+
+  var joins = List<Join>()
+  for garment in 1..size.count + 1 {
+    invariant every done in 1..garment {
+      every seam in size.seams { has_seam(cuts, joins, size, done, seam) }
+    }
+
+    for at, seam in size.seams {
+      invariant every done in 1..garment {
+        every each in size.seams { has_seam(cuts, joins, size, done, each) }
+      }
+
+      invariant every done in size.seams[..at] { has_seam(cuts, joins, size, garment, done) }
+
+      joins.push(Join {
+        a: find_mark(cuts, size, garment, seam.a),
+        b: find_mark(cuts, size, garment, seam.b),
+      })
+    }
+  }
+
+  joins
+}
+
+fn find_mark(cuts: [Cut], size: Pattern, garment: Int, mark: Mark) -> CutMark fails Refusal {
+  claim if succeeds { is_mark(cuts, result, size, garment, mark) }
+
+  label = Label { size: size.name, garment, piece: mark.piece, hand: mark.hand }
+  cut = cuts.find_where(each => each.label == label) else fail Refusal {
+    reason: "a seam is marked on a {mark.hand} {mark.piece}, and size {size.name} has none",
+  }
+
+  cell = Cell { x: mark.x, y: mark.y }
+  if not cuts[cut].drawing.has(cell) {
+    fail Refusal { reason: "a seam's mark at ({mark.x}, {mark.y}) isn't on {label}" }
+  }
+
+  CutMark { cut, cell }
 }
 
 // The number of cells that the pieces cover.

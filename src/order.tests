@@ -46,3 +46,15 @@ test "a refusal names the piece that's at fault" {
   expect refusal_of([Pattern { ..size, pieces: [Piece { ..piece("yoke"), turns: [] }] }])
     == "the yoke in size S: a piece has at least one turn"
 }
+
+test "a seam has to be marked on the size's own pieces" {
+  back = Mark { piece: "back", x: 0, y: 0 }
+  size = Pattern { name: "S", count: 1, pieces: [piece("back"), piece("front", pair: true)] }
+  expect refusal_of([
+    Pattern { ..size, seams: [Seam { a: back, b: Mark { ..back, piece: "front" } }] },
+  ]) == "a seam is marked on a single front, and size S has none"
+  expect refusal_of([Pattern { ..size, seams: [Seam { a: back, b: Mark { ..back, x: -1 } }] }])
+    == "a seam's mark at (-1, 0) isn't on the back of garment 1 in size S"
+  expect refusal_of([Pattern { ..size, seams: List.filled(4001, Seam { a: back, b: back }) }])
+    == "a mix has at most 4000 seams"
+}

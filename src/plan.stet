@@ -18,6 +18,8 @@ data Part { turns: List<Turn>, outlines: List<Frozen<Outline>?> }
 pub fn Plan.new(order: Frozen<Order>) -> Plan fails Refusal {
   claim if succeeds { result.order == order }
 
+  if order.cloth.plaid is not none { fail Refusal { reason: "plaid can't be laid out yet" } }
+
   var parts = List<Part>(), first_garments = Map<Label, Part>()
   for cut in order.cuts {
     parts.push(first_garments.get_or_insert_by(Label { ..cut.label, garment: 1 }, () => {

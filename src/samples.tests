@@ -1,6 +1,6 @@
 // Helpers that the tests share.
 import random
-import ./order { Cloth, Order, Pattern, Piece, Turn }
+import ./order { Cloth, Hand, Mark, Order, Pattern, Piece, Plaid, Seam, Turn }
 
 // A piece from its rows, which are written with a / between them.
 pub fn piece(name: Str, rows: Str, turns: [Turn] = [0], pair: Bool = false) -> Piece {
@@ -10,6 +10,16 @@ pub fn piece(name: Str, rows: Str, turns: [Turn] = [0], pair: Bool = false) -> P
 // An order for garments of one size.
 pub fn order_of(width: Int, pieces: [Piece], count: Int = 1) -> Frozen<Order> {
   Frozen.of(Order(Cloth { width }, [Pattern { name: "S", count, pieces: copy pieces }]))
+}
+
+pub fn mark(name: Str, x: Int, y: Int, hand: Hand = :single) -> Mark {
+  Mark { piece: name, hand, x, y }
+}
+
+// An order for garments of one size, on a plaid that repeats every 4 cells along and 3 across.
+pub fn plaid_order(width: Int, pieces: [Piece], seams: [Seam], count: Int = 1) -> Frozen<Order> {
+  cloth = Cloth { width, plaid: Plaid { along: 4, across: 3 } }
+  Frozen.of(Order(cloth, [Pattern { name: "S", count, pieces: copy pieces, seams: copy seams }]))
 }
 
 // A ragged piece of up to `max_side` cells each way, which may have holes and loose parts.
