@@ -1,5 +1,6 @@
 import random
-import ./samples { order_of, piece, random_order }
+import ./order { Seam }
+import ./samples { mark, order_of, piece, plaid_order, random_order }
 
 // Searches until the call rests.
 fn Call.run(edit self) {
@@ -26,12 +27,22 @@ test "the search puts a piece in another's hole" {
   expect call.offers.map(offer => offer.layout.length) == [4, 3]
 }
 
+test "the search moves a garment to another point of the plaid, if that saves cloth" {
+  // With the back at the origin, the front can't start before 9, and the other way around
+  // they touch.
+  seam = Seam { a: mark("back", 1, 0), b: mark("front", 0, 0) }
+  order = plaid_order(1, [piece("back", "######"), piece("front", "###")], [seam])
+  var call = Call(order.value, patience: 1000)
+  call.run()
+  expect call.offers.map(offer => offer.layout.length) == [12, 9]
+}
+
 // `advance` panics if the search proposes a layout that's faulty or isn't shorter.
 test "the search's layouts pass the check, and never beat the least length" (seed: u32) {
   var rng = random.new(seed)
   var call = Call(random_order(edit rng).value, patience: 30)
   call.run()
-  expect call.best().layout.length >= call.plan.least_length
+  expect call.best().layout.length >= call.plan.least_length()
 }
 
 test "only the latest 256 layouts stay on offer" {

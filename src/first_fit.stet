@@ -1,13 +1,14 @@
 // Makes a first layout quickly. Each piece, largest first, slides in from the far end of the roll
 // until it meets those before it. The roll has no end, so this always succeeds.
 import ./placing { Spot }
+import ./plaid { Lattice }
 import ./plan { Plan }
 
 pub fn lay_out(plan: Plan) -> List<Spot> {
   var spots = List<Spot?>.filled(plan.piece_count(), none)
   var frontier = List.filled(plan.order.cloth.width, 0)
   for piece in largest_first(plan) {
-    spot = resting_spots(plan, frontier, piece)
+    spot = resting_spots(plan, frontier, piece, spots)
         .min_by(each => each.x + plan.outline(piece, each.turn).length)
       else panic("every piece fits across the cloth")
 
@@ -24,13 +25,28 @@ fn largest_first(plan: Plan) -> List<Int> {
 }
 
 // Lists where the piece would stop, for each way that it could be slid in.
-fn resting_spots(plan: Plan, frontier: [Int], piece: Int) -> List<Spot> {
-  var spots = List<Spot>()
-  for turn in plan.turns(piece) {
-    outline = plan.outline(piece, turn)
-    for y in 0..=plan.last_y(piece, turn) {
-      spots.push(Spot { x: outline.rest_against(frontier, y), y, turn })
+fn resting_spots(plan: Plan, frontier: [Int], piece: Int, laid: [Spot?]) -> List<Spot> {
+  for member in plan.groups.members(piece) {
+    if laid[member] is some(spot) {
+      return resting_spots_on(plan, frontier, piece, plan.groups.lattice(piece, member, spot))
     }
+  }
+
+  // The first of a group to be laid decides where the others may go.
+  plan.turns(piece)
+    .flat_map(turn => resting_spots_on(plan, frontier, piece, Lattice.free(turn)))
+    .filter(spot => plan.has_room(piece, spot))
+}
+
+fn resting_spots_on(plan: Plan, frontier: [Int], piece: Int, lattice: Lattice) -> List<Spot> {
+  turn = lattice.first.turn
+  var spots = List<Spot>()
+  for y in lattice.first.y..=plan.last_y(piece, turn) by lattice.step.y {
+    spots.push(Spot {
+      x: lattice.x_from(plan.outline(piece, turn).rest_against(frontier, y)),
+      y,
+      turn,
+    })
   }
 
   spots

@@ -6,6 +6,8 @@ import ./order { Cut, Hand, Turn }
 // box that's nearest to the cloth's origin.
 pub data Spot { x: Int, y: Int, turn: Turn }
 
+pub fn Spot.corner(self) -> Cell { Cell { x: @x, y: @y } }
+
 // How many cells the drawing takes up along the roll, once it's turned.
 pub fn length_of(drawing: Drawing, turn: Turn) -> Int {
   if turn is 0 | 180 { drawing.length } else { drawing.width }

@@ -1,25 +1,35 @@
 // What the search needs to know about an order, worked out once.
 import ./order { Label, Order, Refusal, Turn }
 import ./outline { Outline }
-import ./placing
+import ./placing { Spot }
+import ./plaid { Groups }
 
 // A piece is known by its position in the order's cuts.
-pub type Plan {
-  pub readonly order: Frozen<Order>,
-  // No layout is shorter than this, though there may be none that's this short.
-  pub readonly least_length: Int,
-  parts: List<Part>,
-}
+pub type Plan { pub readonly order: Frozen<Order>, pub readonly groups: Groups, parts: List<Part> }
 
-// `turns` are those in which the piece fits across the cloth. `outlines` has one for each of them,
-// at `turn / 90`, and all of a size's garments share them.
+// `turns` are those in which the piece fits across the cloth, along with the rest of its group.
+// `outlines` has one for each of them, at `turn / 90`, and all of a size's garments share them.
 data Part { turns: List<Turn>, outlines: List<Frozen<Outline>?> }
 
 pub fn Plan.new(order: Frozen<Order>) -> Plan fails Refusal {
   claim if succeeds { result.order == order }
 
-  if order.cloth.plaid is not none { fail Refusal { reason: "plaid can't be laid out yet" } }
+  var plan = Plan { order, groups: Groups(order), parts: parts_of(order) }
+  if plan.parts.find_where(part => part.turns.is_empty()) is some(piece) {
+    fail Refusal { reason: "{order.cuts[piece].label} is wider than the cloth" }
+  }
 
+  for piece in 0..order.cuts.size {
+    members = copy plan.groups.members(piece)
+    if piece != members[0] { continue }
+    turns = plan.turns_for_group(piece)
+    for member in members { plan.parts[member].turns = turns }
+  }
+
+  plan
+}
+
+fn parts_of(order: Order) -> List<Part> {
   var parts = List<Part>(), first_garments = Map<Label, Part>()
   for cut in order.cuts {
     parts.push(first_garments.get_or_insert_by(Label { ..cut.label, garment: 1 }, () => {
@@ -30,17 +40,40 @@ pub fn Plan.new(order: Frozen<Order>) -> Plan fails Refusal {
     }))
   }
 
-  if parts.find_where(part => part.turns.is_empty()) is some(piece) {
-    fail Refusal { reason: "{order.cuts[piece].label} is wider than the cloth" }
+  parts
+}
+
+// Returns the turns in which all of the piece's group can be laid, or says why there are none.
+fn Plan.turns_for_group(self, piece: Int) -> List<Turn> fails Refusal {
+  seams = "the seams of {@order.cuts[piece].label} can't match"
+  var turns =
+    @turns(piece).filter(turn => @groups.members(piece).all(member => @turns(member).has(turn)))
+  if turns.is_empty() {
+    fail Refusal { reason: "{seams}, as its pieces have no turn in common" }
   }
 
-  var least_length = order.area().ceil_div(order.cloth.width)
-  for piece, part in parts {
-    lengths = part.turns.map(turn => placing.length_of(order.cuts[piece].drawing, turn))
-    least_length = max(least_length, lengths.min() else panic("the piece has a turn"))
+  turns.retain(turn => @groups.can_match(piece, turn))
+  if turns.is_empty() { fail Refusal { reason: "{seams} all at once on this plaid" } }
+
+  turns.retain(turn => {
+    List
+      .filled_by(@last_y(piece, turn) + 1, y => Spot { x: 0, y, turn })
+      .any(spot => @has_room(piece, spot))
+  })
+
+  if turns.is_empty() { fail Refusal { reason: "{seams} within the cloth's width" } }
+  turns
+}
+
+// No layout is shorter than this, though there may be none that's this short.
+pub fn Plan.least_length(self) -> Int {
+  var least = @order.area().ceil_div(@order.cloth.width)
+  for piece, part in @parts {
+    lengths = part.turns.map(turn => @outline(piece, turn).length)
+    least = max(least, lengths.min() else panic("the piece has a turn"))
   }
 
-  Plan { order, least_length, parts }
+  least
 }
 
 pub fn Plan.piece_count(self) -> Size { @parts.size }
@@ -54,4 +87,14 @@ pub fn Plan.outline(self, piece: Int, turn: Turn) -> read Outline {
 // The greatest y at which the piece is still on the cloth.
 pub fn Plan.last_y(self, piece: Int, turn: Turn) -> Int {
   @order.cloth.width - @outline(piece, turn).width
+}
+
+pub fn Plan.is_tied(self, piece: Int) -> Bool { @groups.members(piece).size > 1 }
+
+// Whether each piece of the leader's group has a row on the cloth where its seams match, once the
+// leader is at the spot.
+pub fn Plan.has_room(self, leader: Int, spot: Spot) -> Bool {
+  @groups.members(leader).all(member => {
+    @groups.lattice(member, leader, spot).first.y <= @last_y(member, spot.turn)
+  })
 }

@@ -34,8 +34,37 @@ pub fn random_piece(edit rng: random.Rng, name: Str, max_side: Int) -> Piece {
   Piece { name, rows, pair: rng.chance(0.5), turns: rng.sample(all_turns, rng.between(1, 4)) }
 }
 
+// A mark on any hand and cell of the piece.
+pub fn random_mark(edit rng: random.Rng, on: Piece) -> Mark {
+  hand: Hand = if not on.pair { :single } else if rng.chance(0.5) { :left } else { :right }
+  loop {
+    (x, y) = (rng.below(on.rows[0].size), rng.below(on.rows.size))
+    if on.rows[y][x] == '#' { return mark(on.name, x, y, hand) }
+  }
+}
+
+// A size whose seams can always match on `random_cloth`: they form no ring, and its pieces have a
+// turn in common.
+pub fn random_size(edit rng: random.Rng, name: Str) -> Pattern {
+  var pieces = List.filled_by(rng.between(1, 3), i => random_piece(edit rng, "piece {i}", 5))
+  var seams = List<Seam>()
+  for i in 1..pieces.size {
+    if rng.chance(0.3) { continue }
+    other = pieces[rng.below(i)]
+    seams.push(Seam { a: random_mark(edit rng, pieces[i]), b: random_mark(edit rng, other) })
+    common_turn = pieces[0].turns[0]
+    for edit each in pieces { each.turns.push_unique(common_turn) }
+  }
+
+  Pattern { name, count: rng.between(1, 2), pieces, seams }
+}
+
+pub fn random_cloth(edit rng: random.Rng) -> Cloth {
+  plaid = Plaid { along: rng.between(1, 6), across: rng.between(1, 4) }
+  Cloth { width: rng.between(8, 12), plaid: if rng.chance(0.6) { plaid } else { none } }
+}
+
 // A small order that can always be laid out.
 pub fn random_order(edit rng: random.Rng) -> Frozen<Order> {
-  pieces = List.filled_by(rng.between(1, 3), i => random_piece(edit rng, "piece {i}", 5))
-  order_of(rng.between(5, 12), pieces, count: rng.between(1, 3))
+  Frozen.of(Order(random_cloth(edit rng), [random_size(edit rng, "S"), random_size(edit rng, "M")]))
 }

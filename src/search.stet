@@ -14,6 +14,7 @@ pub type Search {
   rng: Rng,
   best: List<Spot>,
   best_length: Int,
+  least_length: Int,
   // How much shorter the attempt is than the best layout. It's halved when an attempt fails.
   squeeze: Int,
   attempt: Attempt?,
@@ -35,6 +36,7 @@ pub fn Search.new(plan: Frozen<Plan>, spots: [Spot]) -> Search {
     rng: random.new(1),
     best: copy spots,
     best_length,
+    least_length: plan.least_length(),
     squeeze: best_length.ceil_div(64),
     attempt: none,
   }
@@ -50,7 +52,7 @@ fn length_taken(plan: Plan, spots: [Spot]) -> Int {
 }
 
 // Whether it's certain that no layout is shorter.
-pub fn Search.is_at_shortest(self) -> Bool { @best_length <= @plan.least_length }
+pub fn Search.is_at_shortest(self) -> Bool { @best_length <= @least_length }
 
 // Takes one small step, and adds its effort to `work`. Returns true if it found a shorter layout.
 pub fn Search.step(edit self, edit work: Int) -> Bool {
@@ -61,6 +63,12 @@ pub fn Search.step(edit self, edit work: Int) -> Bool {
 
   if attempt.unmoved.pop() is some(piece) {
     slide.move_piece(@plan, edit attempt.board, piece, edit @rng, edit work)
+
+    // Realigning moves the whole group, so a larger group is realigned less often.
+    if @plan.is_tied(piece) and @rng.below(@plan.groups.members(piece).size) == 0 {
+      slide.realign_group(@plan, edit attempt.board, piece, edit @rng, edit work)
+    }
+
     @idle_moves += 1
     return false
   }
@@ -93,12 +101,16 @@ pub fn Search.step(edit self, edit work: Int) -> Bool {
 
 // Takes a strip out of the best layout at a random place, and closes up the pieces beyond it.
 fn Search.squeezed_board(edit self) -> Board {
-  length = max(@best_length - @squeeze, @plan.least_length)
+  length = max(@best_length - @squeeze, @least_length)
   (strip_at, strip) = (@rng.below(@best_length), @best_length - length)
-  spots = @best.map(spot => if spot.x >= strip_at {
-    Spot { ..spot, x: max(spot.x - strip, 0) }
-  } else {
-    spot
+  closed_up =
+    @best.map(spot => Spot { ..spot, x: spot.x - if spot.x >= strip_at { strip } else { 0 } })
+
+  // Each piece follows the first of its group, so that their seams still match.
+  spots = List.filled_by(closed_up.size, piece => {
+    leader = @plan.groups.members(piece)[0]
+    lattice = @plan.groups.lattice(piece, leader, closed_up[leader])
+    lattice.nearest(closed_up[piece].corner(), @best[piece].corner())
   })
 
   Board(@plan, spots, length)

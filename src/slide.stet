@@ -1,83 +1,163 @@
 // Moves a piece to where it clashes least: it tries spots at random, and slides the best downhill.
 import random { Rng }
 import ./board { Board }
+import ./drawing { Cell }
 import ./placing { Spot }
+import ./plaid { Lattice }
 import ./plan { Plan }
 
 const nearby_samples = 12
 const distant_samples = 24
 
-const directions: [(Int, Int); 8] = [
-  (-1, 0),
-  (1, 0),
-  (0, -1),
-  (0, 1),
-  (-1, -1),
-  (1, 1),
-  (-1, 1),
-  (1, -1),
-]
+const directions = [(-1, 0), (1, 0), (0, -1), (0, 1), (-1, -1), (1, 1), (-1, 1), (1, -1)]
 
-data Trial { spot: Spot, cost: F64 }
+// A spot for one piece, the lattice along which it may slide from there, and what the spot costs.
+data Trial { piece: Int, lattice: Lattice, spot: Spot, cost: F64 }
 
+// Moves the piece and no other, so if seams tie it to others, it moves by whole repeats.
 pub fn move_piece(plan: Plan, edit board: Board, piece: Int, edit rng: Rng, edit work: Int) {
-  start = board.spots[piece]
-  var nearby = Trial { spot: start, cost: board.cost(piece, start, F64.infinity(), edit work) }
-  if nearby.cost == 0.0 { return }
+  var best = stay(plan, board, piece, edit work)
+  if best.cost == 0.0 { return }
 
+  start = best.spot
   outline = plan.outline(piece, start.turn)
   for _ in 0..nearby_samples {
     x = start.x + rng.between(-outline.length / 2, outline.length / 2)
     y = start.y + rng.between(-outline.width / 2, outline.width / 2)
-    _ = try_spot(plan, board, piece, Spot { x, y, turn: start.turn }, edit nearby, edit work)
+    best.try_spot(plan, board, best.lattice, Cell { x, y }, edit work)
   }
 
-  var distant = Trial { spot: start, cost: F64.infinity() }
-  for _ in 0..distant_samples {
-    turn = rng.choice(plan.turns(piece)) else panic("a piece has a turn")
-    x = rng.between(0, max(board.length - plan.outline(piece, turn).length, 0))
-    y = rng.between(0, plan.last_y(piece, turn))
-    _ = try_spot(plan, board, piece, Spot { x, y, turn }, edit distant, edit work)
-  }
-
-  slide_downhill(plan, board, piece, edit nearby, edit work)
-  slide_downhill(plan, board, piece, edit distant, edit work)
-  board.move(piece, if distant.cost < nearby.cost { distant.spot } else { nearby.spot })
+  best.slide_downhill(plan, board, edit work)
+  tether = if plan.is_tied(piece) { best.lattice } else { none }
+  distant = search_cloth(plan, board, piece, tether, edit rng, edit work)
+  board.move(piece, if distant.cost < best.cost { distant.spot } else { best.spot })
 }
 
-// Steps in any direction that's cheaper, and halves the step when none is.
-fn slide_downhill(plan: Plan, board: Board, piece: Int, edit best: Trial, edit work: Int) {
-  outline = plan.outline(piece, best.spot.turn)
-  var step = max(outline.length, outline.width).ceil_div(8)
-  while step > 0 and best.cost > 0.0 {
-    var has_moved = false
-    for (dx, dy) in directions {
-      spot = Spot { ..best.spot, x: best.spot.x + dx * step, y: best.spot.y + dy * step }
-      if try_spot(plan, board, piece, spot, edit best, edit work) { has_moved = true }
+// Tries the piece's group on another point of the plaid, and keeps that if the group clashes less.
+pub fn realign_group(plan: Plan, edit board: Board, leader: Int, edit rng: Rng, edit work: Int) {
+  here = stay(plan, board, leader, edit work)
+  if here.cost == 0.0 { return }
+
+  spot = propose_lead(plan, board, here, edit rng, edit work)
+  if spot == here.spot or not plan.has_room(leader, spot) { return }
+
+  members = plan.groups.members(leader)
+  before = members.map(member => board.spots[member])
+  cost_before = group_cost(plan, board, members, edit work)
+  board.move(leader, spot)
+  for i, member in members {
+    if member == leader { continue }
+    lattice = plan.groups.lattice(member, leader, spot)
+    board.move(member, nearest_on_board(plan, board, member, lattice, before[i].corner()))
+  }
+
+  for member in members { move_piece(plan, edit board, member, edit rng, edit work) }
+
+  if group_cost(plan, board, members, edit work) >= cost_before {
+    for i, member in members { board.move(member, before[i]) }
+  }
+}
+
+// Picks a spot for a group's leader, as if it had no seams. That's usually one that suits it, but
+// it may be any, since what's best for the group may be bad for its leader.
+fn propose_lead(plan: Plan, board: Board, here: Trial, edit rng: Rng, edit work: Int) -> Spot {
+  match rng.below(4) {
+    0 => {
+      lattice = random_turn(plan, here.piece, edit rng)
+      wanted = random_corner(plan, board, here.piece, lattice, edit rng)
+      nearest_on_board(plan, board, here.piece, lattice, wanted)
     }
-
-    if not has_moved { step /= 2 }
+    1 => search_cloth(plan, board, here.piece, none, edit rng, edit work).spot
+    else => {
+      var freed = Trial { ..here, lattice: Lattice.free(here.spot.turn) }
+      freed.slide_downhill(plan, board, edit work)
+      freed.spot
+    }
   }
 }
 
-// Tries the spot on the cloth that's nearest to `wanted`. Returns true if it's the new best.
-fn try_spot(
+fn group_cost(plan: Plan, board: Board, members: [Int], edit work: Int) -> F64 {
+  var cost = 0.0
+  for member in members { cost += stay(plan, board, member, edit work).cost }
+  cost
+}
+
+// The trial of leaving the piece where it is.
+fn stay(plan: Plan, board: Board, piece: Int, edit work: Int) -> Trial {
+  spot = board.spots[piece]
+  cost = board.cost(piece, spot, F64.infinity(), edit work)
+  Trial { piece, lattice: plan.groups.lattice(piece, piece, spot), spot, cost }
+}
+
+// Looks all over the cloth, on the `tether` if there is one, and otherwise at any spot and turn.
+fn search_cloth(
   plan: Plan,
   board: Board,
   piece: Int,
-  wanted: Spot,
-  edit best: Trial,
+  tether: Lattice?,
+  edit rng: Rng,
   edit work: Int,
-) -> Bool {
-  last_x = board.length - plan.outline(piece, wanted.turn).length
-  spot = Spot {
-    ..wanted,
-    x: max(min(wanted.x, last_x), 0),
-    y: wanted.y.clamp(0, plan.last_y(piece, wanted.turn)),
+) -> Trial {
+  start = board.spots[piece]
+  var best = Trial { piece, lattice: Lattice.free(start.turn), spot: start, cost: F64.infinity() }
+  for _ in 0..distant_samples {
+    lattice = tether else random_turn(plan, piece, edit rng)
+    wanted = random_corner(plan, board, piece, lattice, edit rng)
+    best.try_spot(plan, board, lattice, wanted, edit work)
   }
 
-  cost = board.cost(piece, spot, best.cost, edit work)
-  if cost >= best.cost { return false }
-  best = Trial { spot, cost }
-  true
+  best.slide_downhill(plan, board, edit work)
+  best
+}
+
+fn random_turn(plan: Plan, piece: Int, edit rng: Rng) -> Lattice {
+  Lattice.free(rng.choice(plan.turns(piece)) else panic("every piece has a turn"))
+}
+
+fn random_corner(plan: Plan, board: Board, piece: Int, lattice: Lattice, edit rng: Rng) -> Cell {
+  last = last_corner(plan, board, piece, lattice)
+  Cell { x: rng.between(0, max(last.x, 0)), y: rng.between(0, last.y) }
+}
+
+// Steps in any direction that's cheaper, and halves the step when none is.
+fn Trial.slide_downhill(edit self, plan: Plan, board: Board, edit work: Int) {
+  outline = plan.outline(@piece, @spot.turn)
+  var step = max(outline.length, outline.width).ceil_div(8)
+  while @cost > 0.0 {
+    cost_before = @cost
+    (along, across) = (step.round_up(@lattice.step.x), step.round_up(@lattice.step.y))
+    for (dx, dy) in directions {
+      wanted = Cell { x: @spot.x + dx * along, y: @spot.y + dy * across }
+      @try_spot(plan, board, @lattice, wanted, edit work)
+    }
+
+    if @cost < cost_before { continue }
+    if (along, across) == (@lattice.step.x, @lattice.step.y) { return }
+    step /= 2
+  }
+}
+
+// Takes the lattice's spot that's nearest to `wanted`, if that's cheaper.
+fn Trial.try_spot(
+  edit self,
+  plan: Plan,
+  board: Board,
+  lattice: Lattice,
+  wanted: Cell,
+  edit work: Int,
+) {
+  if @cost == 0.0 { return }
+  spot = nearest_on_board(plan, board, @piece, lattice, wanted)
+  cost = board.cost(@piece, spot, @cost, edit work)
+  if cost < @cost { self = Trial { piece: @piece, lattice, spot, cost } }
+}
+
+fn nearest_on_board(plan: Plan, board: Board, piece: Int, lattice: Lattice, wanted: Cell) -> Spot {
+  lattice.nearest(wanted, last_corner(plan, board, piece, lattice))
+}
+
+// The furthest that the piece can go each way, and stay on the board.
+fn last_corner(plan: Plan, board: Board, piece: Int, lattice: Lattice) -> Cell {
+  turn = lattice.first.turn
+  Cell { x: board.length - plan.outline(piece, turn).length, y: plan.last_y(piece, turn) }
 }

@@ -1,0 +1,72 @@
+import random
+import ./first_fit
+import ./layout { Layout }
+import ./order { Cloth, Mark, Pattern, Piece, Seam }
+import ./samples { mark, piece, plaid_order, random_mark, random_piece }
+
+fn refusal_of(width: Int, pieces: [Piece], seams: [Seam]) -> Text {
+  _ = Plan(plaid_order(width, pieces, seams)) catch refusal { return refusal.reason }
+  "none"
+}
+
+test "seams that can't match are refused, with the reason" {
+  seams = "the seams of the back of garment 1 in size S can't match"
+  (back, front) = (piece("back", "##/##"), piece("front", "##/##"))
+  level = Seam { a: mark("back", 0, 0), b: mark("front", 0, 0) }
+  offset = Seam { a: mark("back", 0, 0), b: mark("front", 0, 1) }
+
+  expect refusal_of(9, [back, Piece { ..front, turns: [180] }], [level])
+    == "{seams}, as its pieces have no turn in common"
+  expect refusal_of(9, [back, front], [level, offset]) == "{seams} all at once on this plaid"
+  expect refusal_of(2, [back, front], [offset]) == "{seams} within the cloth's width"
+  expect refusal_of(3, [back, front], [offset]) == "none"
+}
+
+test "a piece that's sewn to itself is only turned so that its marks match" {
+  sleeve = piece("sleeve", "####", [0, 90])
+  underarm = Seam { a: mark("sleeve", 0, 0), b: mark("sleeve", 3, 0) }
+  expect Plan(plaid_order(9, [sleeve], [underarm])).turns(0) == [90]
+}
+
+test "seams tie nothing on plain cloth" {
+  seam = Seam { a: mark("back", 0, 0), b: mark("front", 0, 0) }
+  pieces = [piece("back", "#"), piece("front", "#", [180])]
+  order = Order(Cloth { width: 1 }, [Pattern { name: "S", count: 1, pieces, seams: [seam] }])
+  expect first_fit.lay_out(Plan(Frozen.of(order))).map(spot => spot.x) == [0, 1]
+}
+
+// Tries a pair at every turn and row, and at every distance along the plaid's repeat.
+fn has_a_layout(order: Frozen<Order>) -> Bool {
+  for turn in order.cuts[0].turns {
+    for left_y in 0..order.cloth.width {
+      for right_y in 0..order.cloth.width {
+        for x in 8..12 {
+          spots = [Spot { x: 0, y: left_y, turn }, Spot { x, y: right_y, turn }]
+          _ = Layout.check(order, spots) catch _ { continue }
+          return true
+        }
+      }
+    }
+  }
+
+  false
+}
+
+test "a mix is refused only if it has no layout" (seed: u32) {
+  var rng = random.new(seed)
+  pair = Piece { ..random_piece(edit rng, "front", 3), pair: true }
+  right = Mark { ..random_mark(edit rng, pair), hand: :right }
+  var seams: List<Seam> = [
+    Seam { a: Mark { ..random_mark(edit rng, pair), hand: :left }, b: right },
+  ]
+  if rng.chance(0.3) {
+    seams.push(Seam { a: random_mark(edit rng, pair), b: random_mark(edit rng, pair) })
+  }
+
+  fronts = plaid_order(rng.between(2, 4), [pair], seams)
+  if has_a_layout(fronts) {
+    expect Layout.check(fronts, first_fit.lay_out(Plan(fronts))) succeeds
+  } else {
+    expect Plan(fronts) fails Refusal { .. }
+  }
+}
