@@ -1,7 +1,7 @@
 // One size mix that a cutter is trying, and the layouts that are on offer for it.
 import ./first_fit
 import ./layout { Layout }
-import ./order { Order, Refusal }
+import ./order { Label, Order, Refusal }
 import ./placing { Spot }
 import ./plan { Plan }
 import ./search { Search }
@@ -21,14 +21,35 @@ pub type Rest = shortest_possible | out_of_patience
 // A layout that the cutter may accept. A call numbers them from 1.
 pub data Offer { number: Int, layout: Frozen<Layout> }
 
+pub data Pin { label: Label, spot: Spot }
+
 pub type Call {
   pub readonly plan: Frozen<Plan>,
   pub readonly offers: List<Offer>,
+  last_number: Int = 1,
   patience: Patience?,
   search: Search,
 }
   claim @offers.size > 0
   claim every offer in @offers { offer.layout.order == @plan.order }
+
+  // No layout on offer has moved a pinned piece.
+  claim every offer in @offers { keeps_pins(offer.layout.spots, @plan.pins) }
+
+  // Each is shorter than those before it, and no number is given twice.
+  claim every i in 0..@offers.size {
+    every j in 0..i { comes_after(@offers[i], @offers[j]) }
+  }
+
+  claim every offer in @offers { offer.number <= @last_number }
+
+spec fn keeps_pins(spots: [Spot], pins: [Spot?]) -> Bool {
+  every piece, pin in pins { pin is none or spots.get(piece) == pin }
+}
+
+spec fn comes_after(later: Offer, earlier: Offer) -> Bool {
+  later.number > earlier.number and later.layout.length < earlier.layout.length
+}
 
 pub fn Call.new(take order: Order, patience: Patience?) -> Call fails Refusal {
   claim if succeeds { result.plan.order.value == old order }
@@ -40,7 +61,18 @@ pub fn Call.new(take order: Order, patience: Patience?) -> Call fails Refusal {
 
 // A fault here is a bug in what proposed the spots, and no cloth may be cut by them.
 fn checked(plan: Plan, spots: [Spot]) -> Frozen<Layout> {
+  if not has_pins(spots, plan.pins) { panic("a layout moved a pinned piece") }
   Frozen.of(Layout.check(plan.order, spots)) catch fault { panic("a layout has a fault: {fault}") }
+}
+
+fn has_pins(spots: [Spot], pins: [Spot?]) -> Bool {
+  claim result == keeps_pins(spots, pins)
+
+  for piece, pin in pins {
+    if pin is not none and spots.get(piece) != pin { return false }
+  }
+
+  true
 }
 
 pub fn Call.best(self) -> Offer { @offers[@offers.size - 1] }
@@ -60,9 +92,8 @@ pub fn Call.rest(self) -> Rest? {
 
 // Searches for one slice. If it finds a shorter layout, it offers that and returns true.
 pub fn Call.advance(edit self) -> Bool {
-  claim if result { @best().layout.length < (old self).best().layout.length }
-  claim if result { @best().number == (old self).best().number + 1 }
-  claim if not result { @offers == old @offers }
+  claim identical(@plan, old @plan)
+  claim if result { comes_after(@best(), (old self).best()) } else { @offers == old @offers }
 
   var work = 0, has_found = false
   while work < work_per_slice and @rest() is none {
@@ -73,7 +104,63 @@ pub fn Call.advance(edit self) -> Bool {
 
   layout = checked(@plan, @search.best_spots())
   if layout.length >= @best().layout.length { panic("the search's layout isn't shorter") }
-  @offers.push(Offer { number: @best().number + 1, layout })
+  @last_number += 1
+  @offers.push(Offer { number: @last_number, layout })
   if @offers.size > max_offers { _ = @offers.remove(0) }
   true
+}
+
+// Adds pins, and withdraws the layouts that disagree with them. The search goes on from the
+// shortest that's left, or from a new one if none is.
+pub fn Call.pin(edit self, pins: [Pin]) fails Refusal {
+  claim @plan.order == old @plan.order
+  claim if fails { identical(self, old self) }
+
+  // A pin stays for good, and each new one is on the piece that it names.
+  claim plan.extends(@plan.pins, old @plan.pins)
+  claim if succeeds {
+    every pin in pins { holds(@plan, pin) }
+  }
+
+  // A layout that agrees with the pins isn't lost.
+  claim every offer in old @offers {
+    if keeps_pins(offer.layout.spots, @plan.pins) { @offers.has(offer) }
+  }
+
+  pinned = Frozen.of(with_pins(@plan.value, pins))
+  @offers.retain(offer => has_pins(offer.layout.spots, pinned.pins))
+  if @offers.is_empty() {
+    @last_number += 1
+    @offers.push(Offer { number: @last_number, layout: checked(pinned, first_fit.lay_out(pinned)) })
+  }
+
+  @plan = pinned
+  @search.restart(pinned, @offers[@offers.size - 1].layout.spots)
+}
+
+spec fn holds(plan: Plan, pin: Pin) -> Bool {
+  any piece, cut in plan.order.cuts { cut.label == pin.label and plan.pins[piece] == pin.spot }
+}
+
+fn with_pins(before: Plan, pins: [Pin]) -> Plan fails Refusal {
+  claim if succeeds {
+    result.order == before.order and plan.extends(result.pins, before.pins)
+  }
+
+  claim if succeeds {
+    every pin in pins { holds(result, pin) }
+  }
+
+  var pinned = before
+  for at, pin in pins {
+    invariant pinned.order == before.order and plan.extends(pinned.pins, before.pins)
+    invariant every done in pins[..at] { holds(pinned, done) }
+
+    piece = pinned.order.cuts.find_where(cut => cut.label == pin.label)
+      else fail Refusal { reason: "{pin.label} isn't in this mix" }
+
+    pinned.pin(piece, pin.spot)
+  }
+
+  pinned
 }

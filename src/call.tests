@@ -1,10 +1,14 @@
 import random
-import ./order { Seam }
+import ./order { Seam, Turn }
 import ./samples { mark, order_of, piece, plaid_order, random_order }
 
 // Searches until the call rests.
 fn Call.run(edit self) {
   while @rest() is none { _ = @advance() }
+}
+
+fn ring_and_button() -> Call {
+  Call(order_of(3, [piece("ring", "###/#.#/###"), piece("button", "#")]).value, patience: 1000)
 }
 
 test "the search fills a square that sliding in from one end can't" {
@@ -21,8 +25,7 @@ test "the search fills a square that sliding in from one end can't" {
 }
 
 test "the search puts a piece in another's hole" {
-  var call =
-    Call(order_of(3, [piece("ring", "###/#.#/###"), piece("button", "#")]).value, patience: 10_000)
+  var call = ring_and_button()
   call.run()
   expect call.offers.map(offer => offer.layout.length) == [4, 3]
 }
@@ -46,11 +49,92 @@ test "the search's layouts pass the check, and never beat the least length" (see
 }
 
 test "only the latest 256 layouts stay on offer" {
-  var call =
-    Call(order_of(3, [piece("ring", "###/#.#/###"), piece("button", "#")]).value, patience: 10_000)
-  call.offers = List.filled_by(256, i => Offer { ..call.best(), number: i + 1 })
+  var call = ring_and_button()
+  call.last_number = 256
+  call.offers = List.filled_by(256, i => {
+    spots = [Spot { x: 0, y: 0, turn: 0 }, Spot { x: 258 - i, y: 0, turn: 0 }]
+    Offer { number: i + 1, layout: checked(call.plan, spots) }
+  })
+
   call.run()
   expect call.offer(1) fails Refusal { reason: "layout 1 isn't on offer" }
   expect call.offer(2) succeeds
   expect call.offer(257).layout.length == 3
+}
+
+fn pin(name: Str, x: Int, y: Int, turn: Turn = 0) -> Pin {
+  Pin {
+    label: Label { size: "S", garment: 1, piece: name, hand: :single },
+    spot: Spot { x, y, turn },
+  }
+}
+
+test "a pin withdraws just the layouts that disagree with it" {
+  var call = ring_and_button()
+  call.run()
+  call.pin([pin("ring", 0, 0)])
+  expect call.offers.map(offer => offer.number) == [1, 2]
+  call.pin([pin("button", 3, 0)])
+  expect call.offers.map(offer => offer.number) == [1] and call.rest() == :shortest_possible
+}
+
+test "the search closes up around a piece that's pinned at a new spot" {
+  var call = ring_and_button()
+  call.pin([pin("button", 20, 1)])
+  expect call.offers.map(offer => (offer.number, offer.layout.length)) == [(2, 24)]
+  call.run()
+  expect call.best().layout.length == 21
+  expect call.best().layout.spots[1] == Spot { x: 20, y: 1, turn: 0 }
+}
+
+test "an empty list of pins wakes a search that ran out of patience" {
+  var call = Call(order_of(3, [piece("square", "##/##")], count: 2).value, patience: 5)
+  call.run()
+  expect call.rest() == :out_of_patience
+  call.pin([])
+  expect call.rest() is none
+}
+
+// Pins the back at the origin, and then tries one more pin.
+fn refusal_of(name: Str, x: Int, y: Int, turn: Turn) -> Text {
+  pieces = [
+    piece("back", "##/##", [0, 180]),
+    piece("front", "##/##", [0, 90, 180]),
+    piece("tag", "#"),
+  ]
+  seam = Seam { a: mark("back", 0, 0), b: mark("front", 0, 0) }
+  var call = Call(plaid_order(6, pieces, [seam]).value, patience: 0)
+  call.pin([pin("back", 0, 0), pin(name, x, y, turn)]) catch refusal {
+    return refusal.reason
+      .replace(" of garment 1 in size S", "")
+      .replace("can't be pinned there", "…")
+  }
+
+  "none"
+}
+
+test refusal_of {
+  "back", 0, 0, 0              => "none"
+  "front", 4, 3, 0             => "none"
+  "tag", 2_000_000, 5, 0       => "none"
+  "back", 4, 0, 0              => "the back is already pinned elsewhere"
+  "hood", 4, 0, 0              => "the hood isn't in this mix"
+  "tag", 4, 0, 90              => "the tag …: it may not be turned that way"
+  "tag", -1, 0, 0              => "the tag …: it would be off the cloth"
+  "tag", 0, 6, 0               => "the tag …: it would be off the cloth"
+  "tag", 0, Int.max_value(), 0 => "the tag …: it would be off the cloth"
+  "tag", Int.max_value(), 0, 0 => "the tag …: a pin's x is at most 2000000"
+  "tag", 1, 1, 0               => "the tag …: it would overlap the back"
+  "front", 4, 0, 90            => "the front …: its seams couldn't match"
+  "front", 5, 0, 0             => "the front …: its plaid wouldn't match that of the back"
+  "front", 4, 1, 0             => "the front …: its plaid wouldn't match that of the back"
+  "front", 4, 0, 180           => "the front …: its plaid wouldn't match that of the back"
+}
+
+test "a pin is refused if it would push the other side of a seam off the cloth" {
+  seam = Seam { a: mark("pocket", 0, 0), b: mark("front", 0, 0) }
+  order = plaid_order(3, [piece("pocket", "#"), piece("front", "#/#")], [seam])
+  var call = Call(order.value, patience: 0)
+  expect call.pin([pin("pocket", 0, 2)]) fails Refusal { .. }
+  expect call.pin([pin("pocket", 0, 1)]) succeeds
 }

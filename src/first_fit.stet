@@ -1,13 +1,18 @@
 // Makes a first layout quickly. Each piece, largest first, slides in from the far end of the roll
-// until it meets those before it. The roll has no end, so this always succeeds.
+// until it meets a pinned piece or one before it. The roll has no end, so this always succeeds.
 import ./placing { Spot }
 import ./plaid { Lattice }
 import ./plan { Plan }
 
 pub fn lay_out(plan: Plan) -> List<Spot> {
-  var spots = List<Spot?>.filled(plan.piece_count(), none)
+  var spots = plan.pins
   var frontier = List.filled(plan.order.cloth.width, 0)
-  for piece in largest_first(plan) {
+  for piece, pin in plan.pins {
+    spot = pin else continue
+    plan.outline(piece, spot.turn).push_frontier(edit frontier, spot.x, spot.y)
+  }
+
+  for piece in largest_first(plan).filter(each => plan.pins[each] is none) {
     spot = resting_spots(plan, frontier, piece, spots)
         .min_by(each => each.x + plan.outline(piece, each.turn).length)
       else panic("every piece fits across the cloth")

@@ -111,6 +111,18 @@ test "a search that would go on forever ends when a layout is accepted" with sce
   })
 }
 
+test "a pin is answered with a layout that keeps it, and the search goes on" with scenarios {
+  with_server(() => {
+    _ = send("ann", [bars("a", more: `,"patience":50`)])
+    bar = `{"size":"S","garment":2,"piece":"bar","hand":"single","x":3,"y":1,"turn":0}`
+    lines = send("ann", [`{"op":"pin","call":"a","pieces":[` + bar + "]}"])
+    expect lines[0] == `{"event":"pinned","call":"a"}`
+    expect layouts_in(lines, "a")[0].layout == 3 and layouts_in(lines, "a").size > 1
+    expect lines[1..lines.size - 1].all(line => line.contains(bar))
+    expect send("ann", [accept("a", 2)]) == refusal("a", "layout 2 isn't on offer")
+  })
+}
+
 test "a connection has up to 16 open calls, each with its own name" with scenarios {
   with_server(() => {
     opened = send("ann", List.filled_by(16, i => cuffs("{i}", 1)))

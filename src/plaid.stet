@@ -12,6 +12,10 @@ pub fn Lattice.free(turn: Turn) -> Lattice {
   Lattice { first: Spot { x: 0, y: 0, turn }, step: Cell { x: 1, y: 1 } }
 }
 
+pub fn Lattice.has(self, spot: Spot) -> Bool {
+  Spot { ..spot, x: spot.x.floor_mod(@step.x), y: spot.y.floor_mod(@step.y) } == @first
+}
+
 // The first of the lattice's xs that's at least `x`, which isn't negative.
 pub fn Lattice.x_from(self, x: Int) -> Int { x + (@first.x - x).floor_mod(@step.x) }
 

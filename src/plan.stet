@@ -1,11 +1,22 @@
 // What the search needs to know about an order, worked out once.
+import ./layout
 import ./order { Label, Order, Refusal, Turn }
 import ./outline { Outline }
 import ./placing { Spot }
 import ./plaid { Groups }
 
+// The furthest along the roll that a piece may be pinned, which is past the end of any first
+// layout.
+const max_pin_x = 2_000_000
+
 // A piece is known by its position in the order's cuts.
-pub type Plan { pub readonly order: Frozen<Order>, pub readonly groups: Groups, parts: List<Part> }
+pub type Plan {
+  pub readonly order: Frozen<Order>,
+  pub readonly groups: Groups,
+  pub readonly pins: List<Spot?>,
+  parts: List<Part>,
+}
+  claim @pins.size == @order.cuts.size
 
 // `turns` are those in which the piece fits across the cloth, along with the rest of its group.
 // `outlines` has one for each of them, at `turn / 90`, and all of a size's garments share them.
@@ -14,7 +25,8 @@ data Part { turns: List<Turn>, outlines: List<Frozen<Outline>?> }
 pub fn Plan.new(order: Frozen<Order>) -> Plan fails Refusal {
   claim if succeeds { result.order == order }
 
-  var plan = Plan { order, groups: Groups(order), parts: parts_of(order) }
+  pins = List<Spot?>.filled(order.cuts.size, none)
+  var plan = Plan { order, groups: Groups(order), pins, parts: parts_of(order) }
   if plan.parts.find_where(part => part.turns.is_empty()) is some(piece) {
     fail Refusal { reason: "{order.cuts[piece].label} is wider than the cloth" }
   }
@@ -71,6 +83,9 @@ pub fn Plan.least_length(self) -> Int {
   for piece, part in @parts {
     lengths = part.turns.map(turn => @outline(piece, turn).length)
     least = max(least, lengths.min() else panic("the piece has a turn"))
+    if @pins[piece] is some(spot) {
+      least = max(least, spot.x + @outline(piece, spot.turn).length)
+    }
   }
 
   least
@@ -97,4 +112,55 @@ pub fn Plan.has_room(self, leader: Int, spot: Spot) -> Bool {
   @groups.members(leader).all(member => {
     @groups.lattice(member, leader, spot).first.y <= @last_y(member, spot.turn)
   })
+}
+
+// A pinned piece of this one's group, if it has any. That fixes the group's point of the plaid.
+pub fn Plan.anchor(self, piece: Int) -> Int? {
+  @groups.members(piece).first_where(member => @pins[member] is not none)
+}
+
+// Every pin in `before` is still in `after`.
+pub spec fn extends(after: [Spot?], before: [Spot?]) -> Bool {
+  after.size == before.size and every piece, pin in before { pin is none or after[piece] == pin }
+}
+
+// Pins the piece, unless there would then be no layout.
+pub fn Plan.pin(edit self, piece: Size, spot: Spot) fails Refusal {
+  claim @order == old @order and extends(@pins, old @pins)
+  claim if succeeds { @pins.get(piece) == some(some(spot)) }
+
+  label = @order.cuts[piece].label
+  if @pins[piece] is some(pinned) {
+    if pinned == spot { return }
+    fail Refusal { reason: "{label} is already pinned elsewhere" }
+  }
+
+  if @obstacle(piece, spot) is some(obstacle) {
+    fail Refusal { reason: "{label} can't be pinned there: {obstacle}" }
+  }
+
+  @pins[piece] = spot
+}
+
+fn Plan.obstacle(self, piece: Int, spot: Spot) -> Text? {
+  cut = @order.cuts[piece]
+  if not cut.turns.has(spot.turn) { return "it may not be turned that way" }
+  if not layout.is_on_cloth(cut, spot, @order.cloth.width) { return "it would be off the cloth" }
+  if spot.x > max_pin_x { return "a pin's x is at most {max_pin_x}" }
+  if not (@turns(piece).has(spot.turn) and @has_room(piece, spot)) {
+    return "its seams couldn't match"
+  }
+
+  for other, pin in @pins {
+    other_spot = pin else continue
+    (dx, dy) = (other_spot.x - spot.x, other_spot.y - spot.y)
+    if @outline(piece, spot.turn).overlap(@outline(other, other_spot.turn), dx, dy) > 0 {
+      return "it would overlap {@order.cuts[other].label}"
+    }
+  }
+
+  anchor = try @anchor(piece)
+  anchor_spot = @pins[anchor] else panic("an anchor is pinned")
+  if @groups.lattice(piece, anchor, anchor_spot).has(spot) { return none }
+  "its plaid wouldn't match that of {@order.cuts[anchor].label}"
 }

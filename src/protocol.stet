@@ -4,11 +4,13 @@ import ./call { Offer, Patience, Rest }
 import ./order { Cloth, Hand, Label, Name, Pattern, Turn }
 import ./placing { Spot }
 
-pub type Request = nest(Nest) | accept(Accept) | cancel(CallName)
+pub type Request = nest(Nest) | pin(Pins) | accept(Accept) | cancel(CallName)
 pub Request is Json { tag = :member("op") }
 
 // Opens a call, under a name that the cutter chooses.
 pub data Nest { call: Name, cloth: Cloth, sizes: List<Pattern>, patience: Patience? }
+
+pub data Pins { call: Name, pieces: List<Placement> }
 
 // The layout is named by its number, since a newer one may be on its way to the cutter.
 pub data Accept { call: Name, layout: Int }
@@ -18,6 +20,7 @@ pub data CallName { call: Name }
 pub fn Request.call(self) -> Name {
   match self {
     :nest(nest) => nest.call
+    :pin(pins) => pins.call
     :accept(accept) => accept.call
     :cancel(named) => named.call
   }
@@ -27,6 +30,7 @@ pub type Event =
   | started(Started)
   | layout(Marker)
   | resting(Resting)
+  | pinned(CallName)
   | accepted(Marker)
   | canceled(CallName)
   | refused(Refused)

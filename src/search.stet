@@ -42,6 +42,11 @@ pub fn Search.new(plan: Frozen<Plan>, spots: [Spot]) -> Search {
   }
 }
 
+// Starts again from these spots. It keeps its random numbers, so that it doesn't repeat itself.
+pub fn Search.restart(edit self, plan: Frozen<Plan>, spots: [Spot]) {
+  self = Search { ..Search(plan, spots), rng: @rng }
+}
+
 fn length_taken(plan: Plan, spots: [Spot]) -> Int {
   var length = 0
   for piece, spot in spots {
@@ -65,7 +70,8 @@ pub fn Search.step(edit self, edit work: Int) -> Bool {
     slide.move_piece(@plan, edit attempt.board, piece, edit @rng, edit work)
 
     // Realigning moves the whole group, so a larger group is realigned less often.
-    if @plan.is_tied(piece) and @rng.below(@plan.groups.members(piece).size) == 0 {
+    can_realign = @plan.is_tied(piece) and @plan.anchor(piece) is none
+    if can_realign and @rng.below(@plan.groups.members(piece).size) == 0 {
       slide.realign_group(@plan, edit attempt.board, piece, edit @rng, edit work)
     }
 
@@ -82,7 +88,7 @@ pub fn Search.step(edit self, edit work: Int) -> Bool {
     return true
   }
 
-  attempt.unmoved = survey.pieces
+  attempt.unmoved = survey.pieces.filter(piece => @plan.pins[piece] is none)
   @rng.shuffle(edit attempt.unmoved)
   attempt.stale_sweeps = if survey.severity < attempt.mildest {
     0
@@ -103,12 +109,14 @@ pub fn Search.step(edit self, edit work: Int) -> Bool {
 fn Search.squeezed_board(edit self) -> Board {
   length = max(@best_length - @squeeze, @least_length)
   (strip_at, strip) = (@rng.below(@best_length), @best_length - length)
-  closed_up =
-    @best.map(spot => Spot { ..spot, x: spot.x - if spot.x >= strip_at { strip } else { 0 } })
+  closed_up = List.filled_by(@best.size, piece => {
+    spot = @best[piece]
+    @plan.pins[piece] else Spot { ..spot, x: spot.x - if spot.x >= strip_at { strip } else { 0 } }
+  })
 
-  // Each piece follows the first of its group, so that their seams still match.
+  // Each piece follows a leader in its group, so that their seams still match.
   spots = List.filled_by(closed_up.size, piece => {
-    leader = @plan.groups.members(piece)[0]
+    leader = @plan.anchor(piece) else @plan.groups.members(piece)[0]
     lattice = @plan.groups.lattice(piece, leader, closed_up[leader])
     lattice.nearest(closed_up[piece].corner(), @best[piece].corner())
   })

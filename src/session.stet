@@ -1,9 +1,11 @@
 // One connection's open calls, and what each request does to them.
 import cores
 import tasks
-import ./call { Call }
+import ./call { Call, Pin }
 import ./order { Name, Order, Refusal }
-import ./protocol { Accept, CallName, Event, Marker, Nest, Refused, Request, Resting, Started }
+import ./protocol {
+  Accept, CallName, Event, Marker, Nest, Pins, Refused, Request, Resting, Started,
+}
 
 pub const max_calls = 16
 
@@ -25,6 +27,7 @@ pub fn Session.answer(edit self, request: Request) -> List<Event> {
 
   match request {
     :nest(nest) => @open(nest)
+    :pin(pins) => @pin(pins)
     :accept(accept) => @accept(accept)
     :cancel(named) => @cancel(named)
   } catch refusal {
@@ -48,6 +51,14 @@ fn Session.open(edit self, nest: Nest) -> List<Event> fails Refusal {
     }),
     :layout(Marker(nest.call, call.best())),
   ] + news_of_rest(nest.call, call)
+}
+
+fn Session.pin(edit self, pins: Pins) -> List<Event> fails Refusal {
+  var call = @find(pins.call).value
+  call.pin(pins.pieces.map(piece => Pin { label: piece.label(), spot: piece.spot() }))
+  @calls[pins.call] = Frozen.of(call)
+  [:pinned(CallName { call: pins.call }), :layout(Marker(pins.call, call.best()))]
+    + news_of_rest(pins.call, call)
 }
 
 fn Session.accept(edit self, accept: Accept) -> List<Event> fails Refusal {
