@@ -24,6 +24,10 @@ pub table Flaw  | advice: Str {
 }
 
 pub fn Drawing.new(rows: [Text]) -> Drawing fails Flaw {
+  claim if succeeds {
+    every cell: Cell { result.has(cell) == is_drawn(rows, cell) }
+  }
+
   width = Extent.of(rows.size) else fail Flaw.wrong_size
   length = Extent.of(rows[0].size) else fail Flaw.wrong_size
   if rows.any(row => row.size != length) { fail Flaw.ragged }
@@ -37,6 +41,10 @@ pub fn Drawing.new(rows: [Text]) -> Drawing fails Flaw {
   }
 
   Drawing { rows: copy rows, length, width }
+}
+
+pub spec fn is_drawn(rows: [Text], cell: Cell) -> Bool {
+  0 <= cell.y < rows.size and 0 <= cell.x < rows[cell.y].size and rows[cell.y][cell.x] == '#'
 }
 
 fn count_runs(size: Extent, is_cloth: fn(Int) -> Bool) -> Int {

@@ -1,6 +1,6 @@
 // What the cutter asks for in one call, and the list of pieces to cut that follows from it.
 import json { Json }
-import ./drawing { Cell, Drawing, Extent }
+import ./drawing { Cell, Drawing, Extent, is_drawn }
 
 // The most pieces that one layout may hold.
 pub const max_cuts = 500
@@ -74,6 +74,15 @@ pub fn Order.new(cloth: Cloth, sizes: [Pattern]) -> Order fails Refusal {
     }
   }
 
+  claim if succeeds {
+    every label: Label { times_listed(result.cuts, label) <= 1 }
+  }
+
+  // Each has the shape and the turns that the cutter gave it.
+  claim if succeeds {
+    every cut in result.cuts { is_as_asked(cut, sizes) }
+  }
+
   // Every garment has each of its size's seams.
   claim if succeeds {
     every size in sizes { has_seams(result.cuts, result.joins, size) }
@@ -96,7 +105,10 @@ pub fn Order.new(cloth: Cloth, sizes: [Pattern]) -> Order fails Refusal {
       times_listed(cuts, label) == times_wanted(sizes[..at], label)
     }
 
+    invariant every cut in cuts { is_as_asked(cut, sizes) }
+
     for index, piece in size.pieces {
+      invariant every cut in cuts { is_as_asked(cut, sizes) }
       invariant every label: Label {
         times_listed(cuts, label)
           == times_wanted(sizes[..at], label)
@@ -131,6 +143,18 @@ spec fn calls_for(size: Pattern, piece: Piece, label: Label) -> Bool {
     and (label.hand is :single) != piece.pair
 }
 
+spec fn is_as_asked(cut: Cut, sizes: [Pattern]) -> Bool {
+  any size in sizes {
+    any piece in size.pieces { is_cut_of(cut, size, piece) }
+  }
+}
+
+spec fn is_cut_of(cut: Cut, size: Pattern, piece: Piece) -> Bool {
+  calls_for(size, piece, cut.label)
+    and (every turn in cut.turns { piece.turns.has(turn) })
+    and every cell: Cell { cut.drawing.has(cell) == is_drawn(piece.rows, cell) }
+}
+
 spec fn has_seams(cuts: [Cut], joins: [Join], size: Pattern) -> Bool {
   every garment in 1..size.count + 1 {
     every seam in size.seams { has_seam(cuts, joins, size, garment, seam) }
@@ -155,15 +179,37 @@ fn Pattern.cut_count(self) -> Int {
 }
 
 fn check_names(sizes: [Pattern]) fails Refusal {
-  var size_names = Set<Text>()
-  for size in sizes {
-    if not size_names.add(size.name) { fail Refusal { reason: "two sizes are named {size.name}" } }
+  claim if succeeds {
+    every label: Label { times_wanted(sizes, label) <= 1 }
+  }
 
-    var piece_names = Set<Text>()
-    for piece in size.pieces {
-      if not piece_names.add(piece.name) {
-        fail Refusal { reason: "two pieces in size {size.name} are named {piece.name}" }
-      }
+  var names = Set<Text>()
+  for at, size in sizes {
+    invariant every label: Label {
+      times_wanted(sizes[..at], label) <= Int(names.has(label.size))
+    }
+
+    if not names.add(size.name) { fail Refusal { reason: "two sizes are named {size.name}" } }
+    check_piece_names(size)
+  }
+}
+
+fn check_piece_names(size: Pattern) fails Refusal {
+  claim if succeeds {
+    every label: Label {
+      size.pieces.count(piece => calls_for(size, piece, label)) <= Int(label.size == size.name)
+    }
+  }
+
+  var names = Set<Text>()
+  for at, piece in size.pieces {
+    invariant every label: Label {
+      size.pieces[..at].count(each => calls_for(size, each, label))
+        <= Int(label.size == size.name and names.has(label.piece))
+    }
+
+    if not names.add(piece.name) {
+      fail Refusal { reason: "two pieces in size {size.name} are named {piece.name}" }
     }
   }
 }
@@ -176,6 +222,10 @@ fn cuts_of(size: Pattern, piece: Piece) -> List<Cut> fails Refusal {
     }
   }
 
+  claim if succeeds {
+    every cut in result { is_cut_of(cut, size, piece) }
+  }
+
   drawing = Frozen.of(Drawing(piece.rows)) catch flaw { fail refuse(size, piece, flaw.advice) }
   turns = Set.of(piece.turns).keys()
   if turns.is_empty() { fail refuse(size, piece, "a piece has at least one turn") }
@@ -185,6 +235,8 @@ fn cuts_of(size: Pattern, piece: Piece) -> List<Cut> fails Refusal {
     invariant every label: Label {
       times_listed(cuts, label) == Int(calls_for(size, piece, label) and label.garment <= done)
     }
+
+    invariant every cut in cuts { is_cut_of(cut, size, piece) }
 
     single = Label { size: size.name, garment: done + 1, piece: piece.name, hand: :single }
     if piece.pair {
