@@ -17,7 +17,8 @@ pub fn Session.new() -> Session { Session {} }
 
 pub fn Session.has_calls(self) -> Bool { not @calls.is_empty() }
 
-pub fn Session.answer(edit self, request: Request) -> List<Event> {
+// `has_memory` says whether the server can afford another call.
+pub fn Session.answer(edit self, request: Request, has_memory: Bool) -> List<Event> {
   // A request touches only the call that it names, and one that's refused changes nothing.
   claim every other: Name {
     if other != request.call() { identical(@calls.get(other), (old @calls).get(other)) }
@@ -26,7 +27,7 @@ pub fn Session.answer(edit self, request: Request) -> List<Event> {
   claim if result is [:refused(_)] { identical(self, old self) }
 
   match request {
-    :nest(nest) => @open(nest)
+    :nest(nest) => @open(nest, has_memory)
     :pin(pins) => @pin(pins)
     :accept(accept) => @accept(accept)
     :cancel(named) => @cancel(named)
@@ -35,10 +36,14 @@ pub fn Session.answer(edit self, request: Request) -> List<Event> {
   }
 }
 
-fn Session.open(edit self, nest: Nest) -> List<Event> fails Refusal {
+fn Session.open(edit self, nest: Nest, has_memory: Bool) -> List<Event> fails Refusal {
   if @calls.has(nest.call) { fail Refusal { reason: "that call is already open" } }
   if @calls.size >= max_calls {
     fail Refusal { reason: "a connection has at most {max_calls} open calls" }
+  }
+
+  if not has_memory {
+    fail Refusal { reason: "the server is short of memory, so try later" }
   }
 
   call = Frozen.of(Call(Order(nest.cloth, nest.sizes), nest.patience))

@@ -2,11 +2,15 @@
 import cores
 import net
 import tasks
+import server/config
 import server/listener
 import ./protocol { BadLine, Bye, Event }
 import ./session { Session, max_calls }
 
 const max_line_size = 4 << 20
+
+// About the most that a call takes, with the longest line and the most wasteful shapes.
+const memory_per_call = 48 << 20
 
 // How long a connection may be silent while it has no open call.
 const idle_timeout = 10m
@@ -17,6 +21,8 @@ pub const options: listener.Options = listener.Options {
   shutdown_timeout: 4s,
   read_timeout: 60s,
   files_per_connection: 0,
+  // This holds 16 calls of real garments on a fine grid. Past it, `answer` refuses new calls before
+  // memory runs out.
   memory_per_connection: 64 << 20,
   limits: tasks.Limits { cpu: :per_slice(10s), memory: 512 << 20 },
 }
@@ -51,9 +57,10 @@ fn has_input(edit connection: listener.Connection) -> Bool {
 
 // A large request takes a while, so a helper thread answers it, and other cutters don't wait.
 fn answer(edit session: Session, line: [u8]) -> List<Event> {
+  has_memory = config.has_memory_for_growth(memory_per_call)
   (changed, events) = cores.compute(() => {
     var draft = copy session
-    replies = draft.answer(protocol.parse_request(line))
+    replies = draft.answer(protocol.parse_request(line), has_memory)
     (draft, replies)
   }) else fail listener.EndReason.draining
 
