@@ -175,6 +175,25 @@ test "a line of some other protocol closes the connection" with scenarios {
   })
 }
 
+test "a cutter who stalls partway through a line is disconnected" with scenarios {
+  with_server(() => {
+    _ = send("ann", [cuffs("a", 1)])
+    expect not write_bytes("ann", `{"op":`, 50s).is_closed()
+    expect write_bytes("ann", "", 20s).is_closed()
+  })
+}
+
+test "a shutdown ends a search that would go on forever" with scenarios {
+  with_server(() => {
+    request = bars("a", has_spare_row: true) + "\n"
+    _ = write_bytes_until("ann", request, 1s, reply => reply.contains(`"layout":2`))
+    since = checkpoint()
+    send_sigterm()
+    expect since.exit_codes() == [0]
+    expect send("ann", []) == [`{"event":"bye","reason":"the server is shutting down"}`]
+  })
+}
+
 test "a shutdown doesn't wait for a cutter" with scenarios {
   with_server(() => {
     _ = send("ann", [cuffs("a", 1)])
