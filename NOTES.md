@@ -20,3 +20,15 @@ SPEC.md is a brief, so these were decided here. The owner may want them otherwis
 6. A piece that I pinned never moves.
 7. Until I pin something, each layout is shorter than the last, and the one that I accept is the one
    that I get.
+
+## Other rules
+- A misspelled or unknown field is refused, so that a slip such as `piar` can't lose a piece.
+- A line that isn't a JSON object with an `op`, even a blank one, closes the connection.
+- A size may have a count of 0, but a mix needs at least one piece.
+- If one pin in a request is refused, they all are. Pinning a piece again at its pin does nothing.
+- No layout from before a request is sent after that request's reply.
+- A call's name is free again once it has been accepted or canceled.
+- A connection with no open call is closed after 10 idle minutes. One with an open call never is.
+- A cutter who stalls for a minute partway through a line, or in reading, is disconnected.
+- A server that's short of memory refuses new calls, and goes on with the open ones.
+- A shutdown ends open calls with a `bye`.

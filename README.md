@@ -1,3 +1,118 @@
 # Uniform Cutting Layouts
 
-A TCP server that nests garment pieces on cloth. SPEC.md has the brief, and NOTES.md has the rules.
+A TCP server that nests garment pieces on cloth. A cutter opens a call for each size mix that's worth
+trying, and the server searches them all at once, keeping to the grain and matching plaid at marked
+seams. Shorter layouts stream back until the cutter accepts one, or pins pieces and continues.
+
+## Running it
+    stet build
+    tmp/main --listen 127.0.0.1:9000
+
+There are no accounts, so anyone who can reach the address can use it. In another bash shell:
+
+    exec 3<>/dev/tcp/127.0.0.1/9000
+    cat examples/skirts.jsonl >&3
+    timeout 2 cat <&3
+    echo '{"op":"accept","call":"two-small","layout":2}' >&3
+    head -n 1 <&3
+
+That lays out two plaid skirts, first in 20 cells of cloth and then in 12, and accepts the second.
+
+## The protocol
+Each message is one line of JSON. Calls end with their connection, so keep both directions open.
+Everything is measured in cells, of whatever size you choose. `x` counts along the roll and `y` across
+it, from 0.
+
+| Request | Fields | Reply |
+|-|-|-|
+| `"op":"nest"` | `call`, `cloth`, `sizes`, and perhaps `patience` | `started`, then `layout`s |
+| `"op":"pin"` | `call`, `pieces` | `pinned`, then `layout`s that keep the pins |
+| `"op":"accept"` | `call`, `layout` (its number) | `accepted`, which ends the call |
+| `"op":"cancel"` | `call` | `canceled`, which ends the call |
+
+| Event | Fields |
+|-|-|
+| `"event":"started"` | `call`, the number of `pieces`, and their `area` |
+| `"event":"layout"`, `"accepted"` | `call`, `layout`, `length`, `pieces` |
+| `"event":"resting"` | `call`, and `why` no more layouts are coming: `shortest_possible` or `out_of_patience`. The call stays open |
+| `"event":"pinned"`, `"canceled"` | `call` |
+| `"event":"refused"` | `reason`, and `call` if the request named one. Nothing has changed |
+| `"event":"bye"` | `reason`. The connection then closes |
+
+### Opening a call
+This is examples/skirts.jsonl, spread over several lines:
+```json
+{"op": "nest", "call": "two-small", "patience": 20000,
+ "cloth": {"width": 9, "plaid": {"along": 2, "across": 2}},
+ "sizes": [{"name": "S", "count": 2,
+   "pieces": [
+     {"name": "back", "turns": [0, 180],
+      "rows": ["....##", "..####", "######", "######", "..####", "....##"]},
+     {"name": "front", "pair": true, "turns": [0, 180], "rows": ["######", "..####", "....##"]},
+     {"name": "band", "turns": [0, 90], "rows": ["#####"]}],
+   "seams": [
+     {"a": {"piece": "back", "x": 5, "y": 0}, "b": {"piece": "front", "hand": "left", "x": 5, "y": 2}},
+     {"a": {"piece": "back", "x": 5, "y": 5}, "b": {"piece": "front", "hand": "right", "x": 5, "y": 2}}]}]}
+```
+- `call` is a name of your choice, and `count` is how many garments to make in that size.
+- `plaid` is how often the pattern repeats. Leave it out for plain cloth, where seams bind nothing.
+- In `rows`, `#` is cloth. The grain runs along the rows. Leave no blank margin, and draw in any seam
+  or knife allowance, since pieces may touch.
+- A `pair` is cut twice: the `left` as drawn, and the `right` with its rows in reverse order.
+- `turns` are the permitted ones, of 0, 90, 180 and 270 degrees clockwise. The default is `[0]`.
+- A seam's marks are cells of the drawings, and are mirrored with a right piece. In each garment they
+  land on the same point of the plaid, and their two pieces are turned the same way.
+- `patience` is how many moves in a row may find nothing shorter before the search rests. Without it,
+  the search goes on until the call ends or it's certain that nothing is shorter.
+
+### Layouts and pins
+A layout's `pieces` look like this:
+
+    {"size":"S","garment":1,"piece":"front","hand":"right","x":6,"y":0,"turn":180}
+
+Mirror the drawing if it's a right one, turn it, and put its top left corner at (`x`, `y`).
+
+A `pin` lists pieces in the same form, so copy them from any layout, or change them to put a piece
+where you want it. Layouts that disagree with a pin are withdrawn. The reply is the shortest one
+that's left, or a new one, so it may be longer than the last. Shorter ones follow from there. An empty
+list of pins wakes a search that ran out of patience.
+
+### Limits
+| | |
+|-|-|
+| A line | 4 MiB |
+| Open calls on a connection | 16 |
+| A mix | 500 pieces and 4,000 seams, over all its garments |
+| The cloth's width, a plaid's repeat, a drawing's sides | 1,024 cells |
+| Runs of `#` in a drawing's row or column | 16 |
+| A name | 64 bytes |
+| A pin's `x` | 2,000,000 |
+| Layouts that can still be accepted | a call's latest 256 |
+
+## How it works
+src/first_fit.stet makes a first layout. src/search.stet then squeezes the best one onto less cloth,
+and slides the pieces apart again. Those only propose. src/layout.stet decides whether a layout may
+be offered, and src/call.stet holds the offers and the pins.
+
+On four cores, four mixes of shirts or trousers, of 33 to 495 pieces, went from using 69 to 74% of
+the cloth to 84 to 87% in 20 seconds. Shirts on plaid went from 63 to 69% to 80 to 83%.
+
+## What's proved, and what's tested
+**Proved:**
+- A mix's list of pieces has each required piece and hand exactly once, and nothing else. Each has
+  the shape that was drawn, and no turn that wasn't permitted. Every garment has all of its seams.
+- Laying a piece never stretches it, and flips it over only if it's a right one.
+- A pin is never changed or lost, and a layout that agrees with the pins isn't withdrawn by them.
+- The pieces and length in a layout's message are those that were checked.
+- A request changes only the call that it names, and a refused one changes nothing.
+
+**Checked on every layout,** by a check that's proved not to miss a fault or be skipped: each piece
+has one spot and a permitted turn, none overlaps another or leaves the cloth or the stated length,
+seams match, pinned pieces are at their pins, and it's shorter than the call's other offers. The
+search itself isn't proved. If it ever failed the check, the connection would be dropped and the
+layout never sent.
+
+**Only tested:** that the search's layouts pass the check and save cloth; that a mix or a pin is
+refused only if it has no layout or passes a limit; that `shortest_possible` is true; that each call
+is sent its own layouts, and the one that it accepts; and the JSON, the limits and the connections.
+Generated sessions are judged by a plain model that shares no geometry with the server.

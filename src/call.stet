@@ -9,7 +9,7 @@ import ./search { Search }
 // A call keeps this many of its latest layouts for the cutter to choose from.
 const max_offers = 256
 
-// A search runs in slices, so that requests are answered in between. This is about 20 ms.
+// A search runs in slices, so that requests are answered in between. This is about 10 ms.
 const work_per_slice = 30_000_000
 
 // How many moves in a row may find nothing shorter before the search rests.

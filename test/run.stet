@@ -94,7 +94,7 @@ fn check_largest(edit server: Connection) {
   if next_event(edit server).event != "bye" { panic("a line over the limit was read") }
 }
 
-// Skirt panels waste a quarter of the cloth or so at first, and the search has to win most back.
+// Skirt panels waste over 20% of the cloth at first, and the search has to bring that to 12%.
 fn check_savings(edit server: Connection) {
   pieces = [taper("front", 60, 40, 18), taper("back", 62, 44, 20), taper("pocket", 18, 14, 8)]
   server.send(nest("skirts", `{"width":150}`, 4, pieces) + "\n")
