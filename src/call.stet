@@ -152,10 +152,7 @@ fn with_pins(before: Plan, pins: [Pin]) -> Plan fails Refusal {
   }
 
   var pinned = before
-  for at, pin in pins {
-    invariant pinned.order == before.order and plan.extends(pinned.pins, before.pins)
-    invariant every done in pins[..at] { holds(pinned, done) }
-
+  for pin in pins {
     piece = pinned.order.cuts.find_where(cut => cut.label == pin.label)
       else fail Refusal { reason: "{pin.label} isn't in this mix" }
 

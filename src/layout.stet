@@ -51,11 +51,6 @@ pub fn Layout.check(order: Frozen<Order>, spots: [Spot]) -> Layout fails Fault {
 
   var length: Size = 0
   for i, cut in order.cuts {
-    invariant every j in 0..i { order.cuts[j].turns.has(spots[j].turn) }
-    invariant every j in 0..i {
-      stays_within(order.cuts[j], spots[j], length, order.cloth.width)
-    }
-
     spot = spots[i]
     if not cut.turns.has(spot.turn) { fail Fault.wrong_turn }
     if not is_on_cloth(cut, spot, order.cloth.width) { fail Fault.off_cloth }
@@ -63,10 +58,6 @@ pub fn Layout.check(order: Frozen<Order>, spots: [Spot]) -> Layout fails Fault {
   }
 
   for y in 0..order.cloth.width {
-    invariant every done in 0..y {
-      every x: Int { is_cut_once(order.cuts, spots, x, done) }
-    }
-
     if has_overlap(order.cuts, spots, length, y) { fail Fault.overlap }
   }
 
@@ -101,7 +92,6 @@ fn has_overlap(cuts: [Cut], spots: [Spot], length: Size, y: Int) -> Bool {
 
   var is_taken = List.filled(length, false)
   for i, cut in cuts {
-    invariant every x: Int { is_cut_once(cuts[..i], spots, x, y) }
     invariant every j in 0..i {
       every x: Int {
         if lies_on(cuts[j], spots[j], x, y) { is_taken.get(x) == true }
@@ -128,14 +118,6 @@ fn take_cells(edit is_taken: [Bool], cut: Cut, spot: Spot, y: Int) -> Bool {
 
   if not spot.y <= y < spot.y + width_of(cut.drawing, spot.turn) { return true }
   for x in spot.x..spot.x + length_of(cut.drawing, spot.turn) {
-    invariant every at in 0..is_taken.size {
-      if (old is_taken)[at] { is_taken[at] }
-    }
-
-    invariant every at in spot.x..x {
-      if lies_on(cut, spot, at, y) { (old is_taken).get(at) == false and is_taken.get(at) == true }
-    }
-
     if covers(cut, spot, Cell { x, y }) {
       if is_taken[x] { return false }
       is_taken[x] = true

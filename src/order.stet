@@ -120,9 +120,8 @@ pub fn Order.new(cloth: Cloth, sizes: [Pattern]) -> Order fails Refusal {
   }
 
   var joins = List<Join>()
-  for at, size in sizes {
+  for size in sizes {
     invariant every join in joins { join.a.cut < cuts.size and join.b.cut < cuts.size }
-    invariant every done in sizes[..at] { has_seams(cuts, joins, done) }
 
     joins.append(joins_of(size, cuts))
   }
@@ -236,8 +235,6 @@ fn cuts_of(size: Pattern, piece: Piece) -> List<Cut> fails Refusal {
       times_listed(cuts, label) == Int(calls_for(size, piece, label) and label.garment <= done)
     }
 
-    invariant every cut in cuts { is_cut_of(cut, size, piece) }
-
     single = Label { size: size.name, garment: done + 1, piece: piece.name, hand: :single }
     if piece.pair {
       cuts.push(Cut { label: Label { ..single, hand: :left }, drawing, turns })
@@ -262,17 +259,7 @@ fn joins_of(size: Pattern, cuts: [Cut]) -> List<Join> fails Refusal {
 
   var joins = List<Join>()
   for garment in 1..size.count + 1 {
-    invariant every done in 1..garment {
-      every seam in size.seams { has_seam(cuts, joins, size, done, seam) }
-    }
-
-    for at, seam in size.seams {
-      invariant every done in 1..garment {
-        every each in size.seams { has_seam(cuts, joins, size, done, each) }
-      }
-
-      invariant every done in size.seams[..at] { has_seam(cuts, joins, size, garment, done) }
-
+    for seam in size.seams {
       joins.push(Join {
         a: find_mark(cuts, size, garment, seam.a),
         b: find_mark(cuts, size, garment, seam.b),

@@ -67,6 +67,8 @@ pub fn covers(cut: Cut, spot: Spot, cell: Cell) -> Bool {
   }
 
   drawn = Cell { x, y: if cut.label.hand is :right { last_y - y } else { y } }
+
+  // That's the one cell of the drawing that can land here.
   prove place(cut, spot, drawn) == (cell.x, cell.y)
   cut.drawing.has(drawn)
 }
