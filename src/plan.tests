@@ -2,7 +2,7 @@ import random
 import ./first_fit
 import ./layout { Layout }
 import ./order { Cloth, Mark, Pattern, Piece, Seam }
-import ./samples { mark, piece, plaid_order, random_mark, random_piece }
+import ./samples { mark, order_of, piece, plaid_order, random_mark, random_piece }
 
 fn refusal_of(width: Int, pieces: [Piece], seams: [Seam]) -> Text {
   _ = Plan(plaid_order(width, pieces, seams)) catch refusal { return refusal.reason }
@@ -33,6 +33,19 @@ test "seams tie nothing on plain cloth" {
   pieces = [piece("back", "#"), piece("front", "#", [180])]
   order = Order(Cloth { width: 1 }, [Pattern { name: "S", count: 1, pieces, seams: [seam] }])
   expect first_fit.lay_out(Plan(Frozen.of(order))).map(spot => spot.x) == [0, 1]
+}
+
+test "the least length allows for the pieces' area, the longest piece, and the furthest pin" {
+  expect Plan(order_of(4, [piece("square", "##/##")], count: 3)).least_length() == 3
+  expect Plan(order_of(3, [piece("square", "##/##")], count: 4)).least_length() == 6
+  expect Plan(order_of(9, [piece("bar", "#####/#####", [0, 180])])).least_length() == 5
+  expect Plan(order_of(4, [piece("bar", "#####/#####", [0, 90])])).least_length() == 5
+
+  var plan = Plan(order_of(9, [piece("bar", "#####/#####", [0, 90])]))
+  expect plan.least_length() == 2
+  (turn, end) = each((0, 8), (90, 5))
+  plan.pin(0, Spot { x: 3, y: 0, turn })
+  expect plan.least_length() == end
 }
 
 // Tries a pair at every turn and row, and at every distance along the plaid's repeat.

@@ -1,87 +1,10 @@
-// Plays a cutter against a session, and judges every layout by a plain model of the spec. The model
-// cuts the pieces out of text, and shares no geometry with the server.
+// Plays a cutter against a session, and judges every answer by the plain model in model.tests.
 import json
 import random
-import ./order { Hand, Mark, Pattern, Piece }
+import ./model { broken_rule, fits_within, pieces_needed }
+import ./order { Cloth, Pattern, Plaid, Seam }
 import ./protocol { Placement }
-import ./samples { random_cloth, random_size }
-
-type Paper = List<List<u8>>
-
-// The cloth cells under each character of `paper` that's `wanted`, once it's laid as placed.
-fn cells_under(take paper: Paper, placement: Placement, wanted: u8) -> List<(Int, Int)> {
-  if placement.hand is :right { paper.reverse() }
-  for _ in 0..placement.turn / 90 {
-    upside_down = paper.reversed()
-    paper = List.filled_by(upside_down[0].size, x => upside_down.map(row => row[x]))
-  }
-
-  var cells = List<(Int, Int)>()
-  for y, row in paper {
-    for x, character in row {
-      if character == wanted { cells.push((placement.x + x, placement.y + y)) }
-    }
-  }
-
-  cells
-}
-
-fn paper_of(piece: Piece) -> Paper { piece.rows.map(row => copy row.bytes) }
-
-fn placement_of(marker: Marker, size: Pattern, garment: Int, piece: Str, hand: Hand) -> Placement {
-  found = marker.pieces.filter(each => {
-    each.size == size.name and each.garment == garment and each.piece == piece and each.hand == hand
-  })
-
-  [only] = found else panic("a piece appears {found.size} times")
-  only
-}
-
-// The mark's point of the plaid, and the way that its piece is turned.
-fn plaid_under(
-  nest: Nest,
-  marker: Marker,
-  size: Pattern,
-  garment: Int,
-  mark: Mark,
-) -> (Int, Int, Int) {
-  plaid = nest.cloth.plaid else return (0, 0, 0)
-  placement = placement_of(marker, size, garment, mark.piece, mark.hand)
-  var paper = paper_of(size.pieces.filter(piece => piece.name == mark.piece)[0])
-  paper[mark.y][mark.x] = '*'
-  (x, y) = cells_under(paper, placement, '*')[0]
-  (x % plaid.along, y % plaid.across, placement.turn)
-}
-
-// Returns the first rule that the layout breaks.
-fn broken_rule(nest: Nest, pins: [Placement], marker: Marker) -> Text? {
-  var cut_cells = List<(Int, Int)>(), piece_count = 0
-  for size in nest.sizes {
-    for garment in 1..=size.count {
-      for piece in size.pieces {
-        hands: List<Hand> = if piece.pair { [:left, :right] } else { [:single] }
-        for hand in hands {
-          placement = placement_of(marker, size, garment, piece.name, hand)
-          if not piece.turns.has(placement.turn) { return "turn" }
-          cut_cells.append(cells_under(paper_of(piece), placement, '#'))
-          piece_count += 1
-        }
-      }
-
-      for seam in size.seams {
-        at_a = plaid_under(nest, marker, size, garment, seam.a)
-        if at_a != plaid_under(nest, marker, size, garment, seam.b) { return "plaid" }
-      }
-    }
-  }
-
-  if marker.pieces.size != piece_count { return "extra piece" }
-  if Set.of(cut_cells).size != cut_cells.size { return "overlap" }
-  if cut_cells.any(((x, y)) => x < 0 or y < 0 or y >= nest.cloth.width) { return "off the cloth" }
-  if cut_cells.map(((x, _)) => x + 1).max() != marker.length { return "length" }
-  if not pins.all(pin => marker.pieces.has(pin)) { return "pin" }
-  none
-}
+import ./samples { piece, random_cloth, random_mark, random_piece, random_size }
 
 // What the cutter has asked for in one call, and has been sent.
 data Trial { nest: Nest, pins: List<Placement> = [], markers: List<Marker> = [] }
@@ -148,4 +71,54 @@ test "a server that's short of memory opens no call, but lets one be finished" {
     == [Event.refused(Refused { call: "b", reason: "the server is short of memory, so try later" })]
   expect session.answer(:accept(Accept { call: "a", layout: 1 }), has_memory: false)
     is [:accepted(_)]
+}
+
+// Searches until the session's one call rests. `events` are those that it has sent so far. Returns
+// the last layout's length, and why it rests.
+fn Session.settle(edit self, take events: List<Event>) -> (Int, call.Rest) {
+  while @is_searching() { events.append(@advance() else panic("canceled")) }
+  [.., :layout(best), :resting(resting)] = events else panic("the call didn't rest")
+  (best.length, resting.why)
+}
+
+test "a piece that's pinned at a turn is only as long as it lies" {
+  pieces = [piece("bar", "######", [0, 90]), piece("button", "#")]
+  sizes: List<Pattern> = [Pattern { name: "S", count: 1, pieces }]
+  var session = Session()
+  _ = session.ask(:nest(Nest { call: "a", cloth: Cloth { width: 6 }, sizes, patience: 100 }))
+  bar = Placement { size: "S", garment: 1, piece: "bar", hand: :single, x: 3, y: 0, turn: 90 }
+  events = session.ask(:pin(Pins { call: "a", pieces: [bar] }))
+  expect session.settle(events) == (4, call.Rest.shortest_possible)
+}
+
+// A mix of two or three small pieces, for which the model can try every layout.
+fn tiny_nest(edit rng: random.Rng) -> Nest {
+  var pieces = List.filled_by(2, i => random_piece(edit rng, "piece {i}", 4))
+  pieces[0].pair = false
+  pieces[1].turns.push_unique(pieces[0].turns[0])
+  seam = Seam { a: random_mark(edit rng, pieces[0]), b: random_mark(edit rng, pieces[1]) }
+  plaid = Plaid { along: rng.between(1, 3), across: rng.between(1, 2) }
+  Nest {
+    call: "a",
+    cloth: Cloth { width: rng.between(5, 7), plaid: if rng.chance(0.5) { plaid } else { none } },
+    sizes: [Pattern { name: "S", count: 1, pieces, seams: [seam] }],
+    patience: 20,
+  }
+}
+
+test "a call only rests at `shortest_possible` if no layout is shorter" (seed: u32) {
+  var rng = random.new(seed), session = Session(), pins = List<Placement>()
+  nest = tiny_nest(edit rng)
+  var events = session.ask(:nest(nest))
+  for needed in pieces_needed(nest) {
+    if events is not [:refused(_)] and session.settle(events) is (length, :shortest_possible) {
+      expect not fits_within(nest, pins, length - 1)
+      expect fits_within(nest, pins, length)
+    }
+
+    turn = rng.choice(nest.sizes[0].pieces[0].turns) else panic("a piece has a turn")
+    pin = Placement { ..needed, x: rng.below(8), y: rng.below(3), turn }
+    events = session.ask(:pin(Pins { call: "a", pieces: [pin] }))
+    if events is [:pinned(_), ..] { pins.push(pin) }
+  }
 }
