@@ -1,6 +1,6 @@
 // A plain model of the spec, which tests judge the server by. It cuts the pieces out of text, and
 // shares no geometry with the server.
-import ./order { Hand, Mark, Pattern, Piece, Seam }
+import ./order { Hand, Mark, Pattern, Piece, Plaid, Seam }
 import ./protocol { Marker, Nest, Placement }
 
 type Paper = List<List<u8>>
@@ -170,4 +170,45 @@ fn can_pick_one_of_each(nest: Nest, laid: [Laid], choices: [List<Laid>]) -> Bool
   ways.any(way => {
     can_add(nest, laid, way) and can_pick_one_of_each(nest, laid + [way], choices[1..])
   })
+}
+
+// Whether some layout keeps the pins, however long it is. The roll has no end, so each piece that
+// isn't pinned can have a stretch to itself, and only the cloth's width and the plaid constrain it.
+pub fn has_a_layout(nest: Nest, pins: [Placement]) -> Bool {
+  var pinned = List<Laid>()
+  for pin in Set.of(pins) {
+    if not piece_of(nest, pin).turns.has(pin.turn) { return false }
+    if pinned.any(other => other.placement.label() == pin.label()) { return false }
+    next = lay(nest, pin)
+    if next.cells.any(((x, y)) => x < 0 or y < 0 or y >= nest.cloth.width) { return false }
+    if not can_add(nest, pinned, next) { return false }
+    pinned.push(next)
+  }
+
+  loose = unpinned(nest, pins)
+  loose.all(piece => can_sew_in(nest, pins, [], piece, loose))
+}
+
+// Whether the piece can be laid so that its seams match, along with all of the loose pieces that
+// seams lead to from it. It tries every point of the plaid for each.
+fn can_sew_in(
+  nest: Nest,
+  pins: [Placement],
+  laid: [Placement],
+  piece: Placement,
+  loose: [Placement],
+) -> Bool {
+  repeat = nest.cloth.plaid else Plaid { along: 1, across: 1 }
+  rest = loose.filter(other => other != piece)
+  ways_to_lay(nest, piece, repeat.along, repeat.across).any(way => {
+    with_it = laid + [way.placement]
+    if not (pins + with_it).all(other => seams_match(nest, other, way.placement)) { return false }
+    next =
+      rest.first_where(other => with_it.any(each => are_sewn(nest, each, other))) else return true
+    can_sew_in(nest, pins, with_it, next, rest)
+  })
+}
+
+fn are_sewn(nest: Nest, a: Placement, b: Placement) -> Bool {
+  nest.cloth.plaid is not none and seams_from(nest, a, b).size + seams_from(nest, b, a).size > 0
 }

@@ -1,7 +1,7 @@
 // Plays a cutter against a session, and judges every answer by the plain model in model.tests.
 import json
 import random
-import ./model { broken_rule, fits_within, pieces_needed }
+import ./model { broken_rule, fits_within, has_a_layout, pieces_needed }
 import ./order { Cloth, Pattern, Plaid, Seam }
 import ./protocol { Placement }
 import ./samples { piece, random_cloth, random_mark, random_piece, random_size }
@@ -36,8 +36,7 @@ test "every layout follows the spec, whatever the cutter pins" (seed: u32) {
     edit trial = trials[rng.below(2)]
     seen = trial.markers[rng.below(trial.markers.size)]
     var pin = seen.pieces[rng.below(seen.pieces.size)]
-    is_dragged = rng.chance(0.5)
-    if is_dragged {
+    if rng.chance(0.5) {
       (pin.x, pin.y) = (pin.x + rng.between(-3, 9), pin.y + rng.between(-2, 2))
     }
 
@@ -48,7 +47,7 @@ test "every layout follows the spec, whatever the cutter pins" (seed: u32) {
         if trial.pins.all(each => seen.pieces.has(each)) { expect marker.length <= seen.length }
         trial.markers.push(marker)
       }
-      [:refused(_)] => expect is_dragged or not trial.pins.all(each => seen.pieces.has(each))
+      [:refused(_)] => expect not has_a_layout(trial.nest, trial.pins + [pin])
       else => panic("a pin wasn't answered")
     }
   }
@@ -121,4 +120,58 @@ test "a call only rests at `shortest_possible` if no layout is shorter" (seed: u
     events = session.ask(:pin(Pins { call: "a", pieces: [pin] }))
     if events is [:pinned(_), ..] { pins.push(pin) }
   }
+}
+
+// A mix that may well have no layout. The cloth is narrow, and each garment has up to eight pieces,
+// whose seams may form chains and rings, or sew a piece to itself.
+fn awkward_nest(edit rng: random.Rng) -> Nest {
+  sizes = ["S", "M"].first_items(rng.between(1, 2)).map(name => {
+    var pieces = List.filled_by(rng.between(1, 4), i => random_piece(edit rng, "piece {i}", 4))
+    for edit each in pieces {
+      if rng.chance(0.7) { each.turns = [0, 90, 180, 270] }
+    }
+
+    seams = List.filled_by(rng.below(2 * pieces.size), _ => {
+      (a, b) = (pieces[rng.below(pieces.size)], pieces[rng.below(pieces.size)])
+      Seam { a: random_mark(edit rng, a), b: random_mark(edit rng, b) }
+    })
+
+    Pattern { name, count: rng.between(1, 2), pieces, seams }
+  })
+
+  plaid = Plaid { along: rng.between(1, 3), across: rng.between(1, 5) }
+  cloth = Cloth { width: rng.between(3, 6), plaid: if rng.chance(0.9) { plaid } else { none } }
+  Nest { call: "a", cloth, sizes, patience: 0 }
+}
+
+// Asks for an awkward mix, and then for pins that are put anywhere, one or two at a time.
+fn try_awkward_requests(edit rng: random.Rng) {
+  var session = Session(), pins = List<Placement>()
+  nest = awkward_nest(edit rng)
+  reply = session.ask(:nest(nest))
+  expect (reply is [:refused(_)]) == not has_a_layout(nest, [])
+  [:started(_), :layout(first), ..] = reply else return
+  expect broken_rule(nest, [], first) is none
+
+  for _ in 0..12 {
+    pieces = rng.sample(first.pieces, min(rng.between(1, 2), first.pieces.size)).map(piece => {
+      turn = if rng.chance(0.7) { piece.turn } else { 90 * rng.below(4) }
+      Placement { ..piece, x: rng.between(-1, 12), y: rng.between(-1, 8) / 2, turn }
+    })
+
+    match session.ask(:pin(Pins { call: "a", pieces })) {
+      [:pinned(_), :layout(marker), ..] => {
+        pins.append(pieces)
+        expect broken_rule(nest, pins, marker) is none
+        expect has_a_layout(nest, pins)
+      }
+      [:refused(_)] => expect not has_a_layout(nest, pins + pieces)
+      else => panic("a pin wasn't answered")
+    }
+  }
+}
+
+test "a mix or a pin is refused just when it has no layout" (seed: u32) {
+  var rng = random.new(seed)
+  for _ in 0..10 { try_awkward_requests(edit rng) }
 }
