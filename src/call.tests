@@ -1,6 +1,6 @@
 import random
 import ./order { Seam, Turn }
-import ./samples { mark, order_of, piece, plaid_order, random_order }
+import ./samples { mark, order_of, piece, plaid_order, plaid_shirts, random_order }
 
 // Searches until the call rests.
 fn Call.run(edit self) {
@@ -38,6 +38,35 @@ test "the search moves a garment to another point of the plaid, if that saves cl
   var call = Call(order.value, patience: 1000)
   call.run()
   expect call.offers.map(offer => offer.layout.length) == [12, 9]
+}
+
+// The cloth that shirts take on four plaids, in all. One length depends too much on luck to tell a
+// good search from a poor one. With `is_pinned`, each left back stays where it was first laid, so
+// that no shirt can move to another point of the plaid.
+fn length_of_plaid_shirts(is_pinned: Bool) -> Int {
+  [(75, 4, 3), (70, 5, 5), (56, 3, 2), (75, 6, 4)].sum(((width, along, across)) => {
+    var call = Call(plaid_shirts(width, along, across), patience: 5000)
+    first = call.best().layout
+    for i, cut in first.order.cuts {
+      if is_pinned and cut.label.piece == "back" and cut.label.hand is :left {
+        call.pin([Pin { label: cut.label, spot: first.spots[i] }])
+      }
+    }
+
+    call.run()
+    call.best().layout.length
+  })
+}
+
+// The first layouts take 1,239 cells. Twelve seeds for the search gave 1,047 to 1,082, and a search
+// that had lost one of its kinds of move gave 1,107 to 1,215.
+test "the search saves cloth on plaid shirts" {
+  expect length_of_plaid_shirts(is_pinned: false) <= 1090
+}
+
+// Here those seeds gave 1,084 to 1,103.
+test "the search saves cloth on plaid shirts that are pinned" {
+  expect length_of_plaid_shirts(is_pinned: true) <= 1115
 }
 
 // `advance` panics if the search proposes a layout that's faulty or isn't shorter.

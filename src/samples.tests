@@ -22,6 +22,35 @@ pub fn plaid_order(width: Int, pieces: [Piece], seams: [Seam], count: Int = 1) -
   Frozen.of(Order(cloth, [Pattern { name: "S", count, pieces: copy pieces, seams: copy seams }]))
 }
 
+// A pair that narrows from `width` cells at one end to `end_width` at the other.
+fn taper(name: Str, length: Int, width: Int, end_width: Int) -> Piece {
+  rows = List.filled_by(width, y => {
+    cells = if y < end_width { length } else { (length * (width - y)).ceil_div(width - end_width) }
+    "#".repeat(cells).pad_end(length, '.')
+  })
+
+  Piece { name, rows, pair: true, turns: [0, 180] }
+}
+
+// Six shirts. Seams tie all eight pieces of each into one group.
+pub fn plaid_shirts(width: Int, along: Int, across: Int) -> Order {
+  pieces = [
+    taper("back", 36, 14, 9),
+    taper("front", 34, 13, 7),
+    taper("sleeve", 28, 16, 8),
+    taper("pocket", 7, 6, 4),
+  ]
+  var seams: List<Seam> = [Seam { a: mark("back", 2, 0, :left), b: mark("back", 2, 0, :right) }]
+  for hand in [Hand.left, :right] {
+    seams.push(Seam { a: mark("back", 3, 13, hand), b: mark("front", 3, 12, hand) })
+    seams.push(Seam { a: mark("front", 1, 4, hand), b: mark("sleeve", 0, 8, hand) })
+    seams.push(Seam { a: mark("front", 10, 3, hand), b: mark("pocket", 0, 0, hand) })
+  }
+
+  cloth = Cloth { width, plaid: Plaid { along, across } }
+  Order(cloth, [Pattern { name: "S", count: 6, pieces, seams }])
+}
+
 // A ragged piece of up to `max_side` cells each way, which may have holes and loose parts.
 pub fn random_piece(edit rng: random.Rng, name: Str, max_side: Int) -> Piece {
   (length, width) = (rng.between(1, max_side), rng.between(1, max_side))
