@@ -28,7 +28,7 @@ pub type Call {
   pub readonly offers: List<Offer>,
   last_number: Int = 1,
   patience: Patience?,
-  search: Search,
+  search: Frozen<Search>,
 }
   claim @offers.size > 0
   claim every offer in @offers { offer.layout.order == @plan.order }
@@ -56,7 +56,8 @@ pub fn Call.new(take order: Order, patience: Patience?) -> Call fails Refusal {
 
   plan = Frozen.of(Plan(Frozen.of(order)))
   layout = checked(plan, first_fit.lay_out(plan))
-  Call { plan, offers: [Offer { number: 1, layout }], patience, search: Search(plan, layout.spots) }
+  search = Frozen.of(Search(plan, layout.spots))
+  Call { plan, offers: [Offer { number: 1, layout }], patience, search }
 }
 
 // A fault here is a bug in what proposed the spots, and no cloth may be cut by them.
@@ -87,22 +88,39 @@ pub fn Call.offer(self, number: Int) -> Offer fails Refusal {
 
 pub fn Call.rest(self) -> Rest? {
   if @search.is_at_shortest() { return :shortest_possible }
-  if @patience is some(moves) and @search.idle_moves >= moves { :out_of_patience } else { none }
+  if is_out_of_patience(@search, @patience) { :out_of_patience } else { none }
 }
 
-// Searches for one slice. If it finds a shorter layout, it offers that and returns true.
-pub fn Call.advance(edit self) -> Bool {
+fn is_out_of_patience(search: Search, patience: Patience?) -> Bool {
+  patience is some(moves) and search.idle_moves >= moves
+}
+
+// How far one slice has got the search, and the shorter layout that it found, if any. It holds no
+// more than that, so a task that searches has no way to change the call's pieces or its pins.
+pub type Slice { search: Frozen<Search>, found: Frozen<Layout>? }
+
+pub fn Call.search_a_slice(self) -> Slice {
+  var search = copy @search.value, work = 0, has_found = false
+  while work < work_per_slice {
+    if search.is_at_shortest() or is_out_of_patience(search, @patience) { break }
+    if search.step(edit work) { has_found = true }
+  }
+
+  found = if has_found { checked(@plan, search.best_spots()) } else { none }
+  Slice { search: Frozen.of(search), found }
+}
+
+// Takes in a slice of this call's search. If that found a layout, it offers it and returns true.
+pub fn Call.advance(edit self, slice: Slice) -> Bool {
   claim identical(@plan, old @plan)
   claim if result { comes_after(@best(), (old self).best()) } else { @offers == old @offers }
 
-  var work = 0, has_found = false
-  while work < work_per_slice and @rest() is none {
-    if @search.step(edit work) { has_found = true }
+  @search = slice.search
+  layout = slice.found else return false
+  if layout.order != @plan.order or not has_pins(layout.spots, @plan.pins) {
+    panic("the slice is from another call")
   }
 
-  if not has_found { return false }
-
-  layout = checked(@plan, @search.best_spots())
   if layout.length >= @best().layout.length { panic("the search's layout isn't shorter") }
   @last_number += 1
   @offers.push(Offer { number: @last_number, layout })
@@ -135,7 +153,7 @@ pub fn Call.pin(edit self, pins: [Pin]) fails Refusal {
   }
 
   @plan = pinned
-  @search.restart(pinned, @offers[@offers.size - 1].layout.spots)
+  @search = Frozen.of(@search.restarted(pinned, @offers[@offers.size - 1].layout.spots))
 }
 
 spec fn holds(plan: Plan, pin: Pin) -> Bool {

@@ -4,7 +4,7 @@ import ./samples { mark, order_of, piece, plaid_order, plaid_shirts, random_orde
 
 // Searches until the call rests.
 fn Call.run(edit self) {
-  while @rest() is none { _ = @advance() }
+  while @rest() is none { _ = @advance(@search_a_slice()) }
 }
 
 fn ring_and_button() -> Call {

@@ -43,8 +43,8 @@ pub fn Search.new(plan: Frozen<Plan>, spots: [Spot]) -> Search {
 }
 
 // Starts again from these spots. It keeps its random numbers, so that it doesn't repeat itself.
-pub fn Search.restart(edit self, plan: Frozen<Plan>, spots: [Spot]) {
-  self = Search { ..Search(plan, spots), rng: @rng }
+pub fn Search.restarted(self, plan: Frozen<Plan>, spots: [Spot]) -> Search {
+  Search { ..Search(plan, spots), rng: @rng }
 }
 
 fn length_taken(plan: Plan, spots: [Spot]) -> Int {

@@ -89,24 +89,21 @@ fn news_of_rest(name: Name, call: Call) -> List<Event> {
 pub fn Session.is_searching(self) -> Bool { @calls.any((_, call) => call.rest() is none) }
 
 // Gives each call that's searching one slice, all at once on helper threads. Returns none if the
-// task was canceled.
+// task was canceled. `cores.map` wouldn't notice that, and in a busy shutdown some cutters would
+// miss their `bye`.
 pub fn Session.advance(edit self) -> List<Event>? {
   names = @calls.keys().filter(name => @calls[name].rest() is none)
   slices = tasks.map(names, name => {
     call = @calls[name]
-    cores.compute(() => {
-      var draft = copy call.value
-      is_shorter = draft.advance()
-      (Frozen.of(draft), is_shorter)
-    })
+    cores.compute(() => call.search_a_slice())
   })
 
   var events = List<Event>()
   for i, name in names {
-    (call, is_shorter) = try slices[i]
-    if is_shorter { events.push(:layout(Marker(name, call.best()))) }
+    var call = copy @calls[name].value
+    if call.advance(try slices[i]) { events.push(:layout(Marker(name, call.best()))) }
     events.append(news_of_rest(name, call))
-    @calls[name] = call
+    @calls[name] = Frozen.of(call)
   }
 
   events
