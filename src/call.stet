@@ -43,6 +43,17 @@ pub type Call {
 
   claim every offer in @offers { offer.number <= @last_number }
 
+// It's the same call, later on. It has the same pieces and every pin that it had, and no layout's
+// number has come to mean another layout.
+pub spec fn Call.continues(self, before: Call) -> Bool {
+  @plan.order == before.plan.order
+    and plan.extends(@plan.pins, before.plan.pins)
+    and @last_number >= before.last_number
+    and every offer in @offers {
+      before.offers.has(offer) or offer.number > before.last_number
+    }
+}
+
 spec fn keeps_pins(spots: [Spot], pins: [Spot?]) -> Bool {
   every piece, pin in pins { pin is none or spots.get(piece) == pin }
 }
@@ -112,7 +123,7 @@ pub fn Call.search_a_slice(self) -> Slice {
 
 // Takes in a slice of this call's search. If that found a layout, it offers it and returns true.
 pub fn Call.advance(edit self, slice: Slice) -> Bool {
-  claim identical(@plan, old @plan)
+  claim identical(@plan, old @plan) and @continues(old self)
   claim if result { comes_after(@best(), (old self).best()) } else { @offers == old @offers }
 
   @search = slice.search
@@ -131,11 +142,10 @@ pub fn Call.advance(edit self, slice: Slice) -> Bool {
 // Adds pins, and withdraws the layouts that disagree with them. The search goes on from the
 // shortest that's left, or from a new one if none is.
 pub fn Call.pin(edit self, pins: [Pin]) fails Refusal {
-  claim @plan.order == old @plan.order
   claim if fails { identical(self, old self) }
 
   // A pin stays for good, and each new one is on the piece that it names.
-  claim plan.extends(@plan.pins, old @plan.pins)
+  claim @continues(old self)
   claim if succeeds {
     every pin in pins { holds(@plan, pin) }
   }
@@ -156,7 +166,7 @@ pub fn Call.pin(edit self, pins: [Pin]) fails Refusal {
   @search = Frozen.of(@search.restarted(pinned, @offers[@offers.size - 1].layout.spots))
 }
 
-spec fn holds(plan: Plan, pin: Pin) -> Bool {
+pub spec fn holds(plan: Plan, pin: Pin) -> Bool {
   any piece, cut in plan.order.cuts { cut.label == pin.label and plan.pins[piece] == pin.spot }
 }
 

@@ -13,6 +13,22 @@ pub const max_calls = 16
 pub type Session { calls: Map<Name, Frozen<Call>> = Map() }
   claim @calls.size <= max_calls
 
+  // While a call is open, nothing changes its pieces, or changes or loses one of its pins.
+  claim every method { @continues(old self) }
+
+pub spec fn Session.continues(self, before: Session) -> Bool {
+  every name, call in @calls {
+    if before.calls.get(name) is some(earlier) { call.continues(earlier) }
+  }
+}
+
+// The call is open, and has each of the pins.
+spec fn Session.has_pinned(self, pins: Pins) -> Bool {
+  @calls.get(pins.call) is some(pinned) and every piece in pins.pieces {
+    call.holds(pinned.plan, Pin { label: piece.label(), spot: piece.spot() })
+  }
+}
+
 pub fn Session.new() -> Session { Session {} }
 
 pub fn Session.has_calls(self) -> Bool { not @calls.is_empty() }
@@ -25,6 +41,9 @@ pub fn Session.answer(edit self, request: Request, has_memory: Bool) -> List<Eve
   }
 
   claim if result is [:refused(_)] { identical(self, old self) }
+
+  // Pins that aren't refused are kept.
+  claim if request is :pin(pins) and result is not [:refused(_)] { @has_pinned(pins) }
 
   match request {
     :nest(nest) => @open(nest, has_memory)
@@ -92,6 +111,9 @@ pub fn Session.is_searching(self) -> Bool { @calls.any((_, call) => call.rest() 
 // task was canceled. `cores.map` wouldn't notice that, and in a busy shutdown some cutters would
 // miss their `bye`.
 pub fn Session.advance(edit self) -> List<Event>? {
+  // The search neither opens a call nor ends one.
+  claim every name: Name { @calls.has(name) == (old @calls).has(name) }
+
   names = @calls.keys().filter(name => @calls[name].rest() is none)
   slices = tasks.map(names, name => {
     call = @calls[name]
@@ -100,6 +122,9 @@ pub fn Session.advance(edit self) -> List<Event>? {
 
   var events = List<Event>()
   for i, name in names {
+    invariant @continues(old self)
+    invariant every each: Name { @calls.has(each) == (old @calls).has(each) }
+
     var call = copy @calls[name].value
     if call.advance(try slices[i]) { events.push(:layout(Marker(name, call.best()))) }
     events.append(news_of_rest(name, call))
