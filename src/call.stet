@@ -63,7 +63,9 @@ spec fn comes_after(later: Offer, earlier: Offer) -> Bool {
 }
 
 pub fn Call.new(take order: Order, patience: Patience?) -> Call fails Refusal {
-  claim if succeeds { result.plan.order.value == old order }
+  claim if succeeds {
+    identical(result.plan.order.value, old order) and result.plan.has_no_pins()
+  }
 
   plan = Frozen.of(Plan(Frozen.of(order)))
   layout = checked(plan, first_fit.lay_out(plan))
@@ -150,6 +152,9 @@ pub fn Call.pin(edit self, pins: [Pin]) fails Refusal {
     every pin in pins { holds(@plan, pin) }
   }
 
+  // Nothing else gets pinned.
+  claim adds_only(@plan, old @plan, pins)
+
   // A layout that agrees with the pins isn't lost.
   claim every offer in old @offers {
     if keeps_pins(offer.layout.spots, @plan.pins) { @offers.has(offer) }
@@ -170,6 +175,14 @@ pub spec fn holds(plan: Plan, pin: Pin) -> Bool {
   any piece, cut in plan.order.cuts { cut.label == pin.label and plan.pins[piece] == pin.spot }
 }
 
+pub spec fn adds_only(after: Plan, before: Plan, pins: [Pin]) -> Bool {
+  every piece, pin in after.pins {
+    if pin is some(spot) and before.pins.get(piece) != some(pin) {
+      pins.has(Pin { label: after.order.cuts[piece].label, spot })
+    }
+  }
+}
+
 fn with_pins(before: Plan, pins: [Pin]) -> Plan fails Refusal {
   claim if succeeds {
     result.order == before.order and plan.extends(result.pins, before.pins)
@@ -178,6 +191,8 @@ fn with_pins(before: Plan, pins: [Pin]) -> Plan fails Refusal {
   claim if succeeds {
     every pin in pins { holds(result, pin) }
   }
+
+  claim if succeeds { adds_only(result, before, pins) }
 
   var pinned = before
   for pin in pins {

@@ -66,29 +66,23 @@ pub type Order {
 // Why the cutter's request can't be met, in words for the cutter.
 pub data Refusal { reason: Text }
 
-pub fn Order.new(cloth: Cloth, sizes: [Pattern]) -> Order fails Refusal {
-  // Every piece that was asked for is listed once, and nothing else is.
-  claim if succeeds {
-    every label: Label {
-      times_listed(result.cuts, label) == times_wanted(sizes, label)
+// The order is just what the cutter asked for.
+pub spec fn Order.is_for(self, cloth: Cloth, sizes: [Pattern]) -> Bool {
+  @cloth == cloth
+    // Every piece that was asked for is listed once, and nothing else is.
+    and (every label: Label { times_listed(@cuts, label) == times_wanted(sizes, label) })
+    and (every label: Label { times_listed(@cuts, label) <= 1 })
+    // Each has the shape and the turns that the cutter gave it.
+    and (every cut in @cuts { is_as_asked(cut, sizes) })
+    // Every garment has each of its size's seams, and no others.
+    and (every size in sizes { has_seams(@cuts, @joins, size) })
+    and every join in @joins {
+      any size in sizes { is_seam_of(@cuts, join, size) }
     }
-  }
+}
 
-  claim if succeeds {
-    every label: Label { times_listed(result.cuts, label) <= 1 }
-  }
-
-  // Each has the shape and the turns that the cutter gave it.
-  claim if succeeds {
-    every cut in result.cuts { is_as_asked(cut, sizes) }
-  }
-
-  // Every garment has each of its size's seams.
-  claim if succeeds {
-    every size in sizes { has_seams(result.cuts, result.joins, size) }
-  }
-
-  claim if succeeds { result.cloth == cloth }
+pub fn Order.new(cloth: Cloth, sizes: [Pattern]) -> Order fails Refusal {
+  claim if succeeds { result.is_for(cloth, sizes) }
 
   check_names(sizes)
   if not 1 <= sizes.sum(size => size.count * size.cut_count()) <= max_cuts {
@@ -150,7 +144,7 @@ spec fn is_as_asked(cut: Cut, sizes: [Pattern]) -> Bool {
 
 spec fn is_cut_of(cut: Cut, size: Pattern, piece: Piece) -> Bool {
   calls_for(size, piece, cut.label)
-    and (every turn in cut.turns { piece.turns.has(turn) })
+    and (every turn: Turn { cut.turns.has(turn) == piece.turns.has(turn) })
     and every cell: Cell { cut.drawing.has(cell) == is_drawn(piece.rows, cell) }
 }
 
@@ -161,9 +155,17 @@ spec fn has_seams(cuts: [Cut], joins: [Join], size: Pattern) -> Bool {
 }
 
 spec fn has_seam(cuts: [Cut], joins: [Join], size: Pattern, garment: Int, seam: Seam) -> Bool {
-  any join in joins {
-    is_mark(cuts, join.a, size, garment, seam.a) and is_mark(cuts, join.b, size, garment, seam.b)
+  any join in joins { is_seam(cuts, join, size, garment, seam) }
+}
+
+spec fn is_seam_of(cuts: [Cut], join: Join, size: Pattern) -> Bool {
+  any garment in 1..size.count + 1 {
+    any seam in size.seams { is_seam(cuts, join, size, garment, seam) }
   }
+}
+
+spec fn is_seam(cuts: [Cut], join: Join, size: Pattern, garment: Int, seam: Seam) -> Bool {
+  is_mark(cuts, join.a, size, garment, seam.a) and is_mark(cuts, join.b, size, garment, seam.b)
 }
 
 spec fn is_mark(cuts: [Cut], found: CutMark, size: Pattern, garment: Int, mark: Mark) -> Bool {
@@ -253,6 +255,10 @@ fn refuse(size: Pattern, piece: Piece, advice: Str) -> Refusal {
 
 fn joins_of(size: Pattern, cuts: [Cut]) -> List<Join> fails Refusal {
   claim if succeeds { has_seams(cuts, result, size) }
+  claim if succeeds {
+    every join in result { is_seam_of(cuts, join, size) }
+  }
+
   claim if succeeds {
     every join in result { join.a.cut < cuts.size and join.b.cut < cuts.size }
   }

@@ -23,7 +23,7 @@ pub type Plan {
 data Part { turns: List<Turn>, outlines: List<Frozen<Outline>?> }
 
 pub fn Plan.new(order: Frozen<Order>) -> Plan fails Refusal {
-  claim if succeeds { result.order == order }
+  claim if succeeds { identical(result.order, order) and result.has_no_pins() }
 
   pins = List<Spot?>.filled(order.cuts.size, none)
   var plan = Plan { order, groups: Groups(order), pins, parts: parts_of(order) }
@@ -119,6 +119,10 @@ pub fn Plan.anchor(self, piece: Int) -> Int? {
   @groups.members(piece).first_where(member => @pins[member] is not none)
 }
 
+pub spec fn Plan.has_no_pins(self) -> Bool {
+  every pin in @pins { pin is none }
+}
+
 // Every pin in `before` is still in `after`.
 pub spec fn extends(after: [Spot?], before: [Spot?]) -> Bool {
   after.size == before.size and every piece, pin in before { pin is none or after[piece] == pin }
@@ -128,6 +132,7 @@ pub spec fn extends(after: [Spot?], before: [Spot?]) -> Bool {
 pub fn Plan.pin(edit self, piece: Size, spot: Spot) fails Refusal {
   claim @order == old @order and extends(@pins, old @pins)
   claim if succeeds { @pins.get(piece) == some(some(spot)) }
+  claim every other in 0..@pins.size { other == piece or @pins[other] == (old @pins)[other] }
 
   label = @order.cuts[piece].label
   if @pins[piece] is some(pinned) {

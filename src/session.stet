@@ -22,10 +22,24 @@ pub spec fn Session.continues(self, before: Session) -> Bool {
   }
 }
 
-// The call is open, and has each of the pins.
-spec fn Session.has_pinned(self, pins: Pins) -> Bool {
-  @calls.get(pins.call) is some(pinned) and every piece in pins.pieces {
-    call.holds(pinned.plan, Pin { label: piece.label(), spot: piece.spot() })
+// The call is open, with the cloth and the pieces that were asked for, and no pins.
+spec fn Session.has_opened(self, nest: Nest) -> Bool {
+  opened = @calls.get(nest.call) else return false
+  opened.plan.order.is_for(nest.cloth, nest.sizes) and opened.plan.has_no_pins()
+}
+
+// The call has each of the pins, and no others that it didn't have before.
+spec fn Session.has_pinned(self, before: Session, pins: Pins) -> Bool {
+  earlier = before.calls.get(pins.call) else return false
+  pinned = @calls.get(pins.call) else return false
+  asked = pins.pieces.map(piece => Pin { label: piece.label(), spot: piece.spot() })
+  (every pin in asked { call.holds(pinned.plan, pin) })
+    and call.adds_only(pinned.plan, earlier.plan, asked)
+}
+
+spec fn Session.has_plans_of(self, before: Session) -> Bool {
+  every name: Name {
+    identical(@calls.get(name)?.plan, before.calls.get(name)?.plan)
   }
 }
 
@@ -42,8 +56,14 @@ pub fn Session.answer(edit self, request: Request, has_memory: Bool) -> List<Eve
 
   claim if result is [:refused(_)] { identical(self, old self) }
 
-  // Pins that aren't refused are kept.
-  claim if request is :pin(pins) and result is not [:refused(_)] { @has_pinned(pins) }
+  // Any other request does what it asks.
+  claim if result is not [:refused(_)] {
+    match request {
+      :nest(nest) => not (old @calls).has(nest.call) and @has_opened(nest)
+      :pin(pins) => @has_pinned(old self, pins)
+      :accept(_) | :cancel(_) => not @calls.has(request.call())
+    }
+  }
 
   match request {
     :nest(nest) => @open(nest, has_memory)
@@ -111,8 +131,8 @@ pub fn Session.is_searching(self) -> Bool { @calls.any((_, call) => call.rest() 
 // task was canceled. `cores.map` wouldn't notice that, and in a busy shutdown some cutters would
 // miss their `bye`.
 pub fn Session.advance(edit self) -> List<Event>? {
-  // The search neither opens a call nor ends one.
-  claim every name: Name { @calls.has(name) == (old @calls).has(name) }
+  // The search neither opens a call nor ends one, and it pins nothing.
+  claim @has_plans_of(old self)
 
   names = @calls.keys().filter(name => @calls[name].rest() is none)
   slices = tasks.map(names, name => {
@@ -123,7 +143,7 @@ pub fn Session.advance(edit self) -> List<Event>? {
   var events = List<Event>()
   for i, name in names {
     invariant @continues(old self)
-    invariant every each: Name { @calls.has(each) == (old @calls).has(each) }
+    invariant @has_plans_of(old self)
 
     var call = copy @calls[name].value
     if call.advance(try slices[i]) { events.push(:layout(Marker(name, call.best()))) }
