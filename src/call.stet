@@ -58,7 +58,7 @@ spec fn keeps_pins(spots: [Spot], pins: [Spot?]) -> Bool {
   every piece, pin in pins { pin is none or spots.get(piece) == pin }
 }
 
-spec fn comes_after(later: Offer, earlier: Offer) -> Bool {
+pub spec fn comes_after(later: Offer, earlier: Offer) -> Bool {
   later.number > earlier.number and later.layout.length < earlier.layout.length
 }
 

@@ -51,14 +51,19 @@ pub fn Placement.label(self) -> Label {
 
 pub fn Placement.spot(self) -> Spot { Spot { x: @x, y: @y, turn: @turn } }
 
+// The cutter is told just what was checked.
+pub spec fn Marker.shows(self, offer: Offer) -> Bool {
+  @layout == offer.number
+    and @length == offer.layout.length
+    and @pieces.size == offer.layout.spots.size
+    and every i, placement in @pieces {
+      placement.label() == offer.layout.order.cuts[i].label
+        and placement.spot() == offer.layout.spots[i]
+    }
+}
+
 pub fn Marker.new(call: Name, offer: Offer) -> Marker {
-  // The cutter is told just what was checked.
-  claim result.call == call and result.layout == offer.number
-  claim result.length == offer.layout.length and result.pieces.size == offer.layout.spots.size
-  claim every i, placement in result.pieces {
-    placement.label() == offer.layout.order.cuts[i].label
-      and placement.spot() == offer.layout.spots[i]
-  }
+  claim result.call == call and result.shows(offer)
 
   pieces = List.filled_by(offer.layout.spots.size, i => {
     Label { size, garment, piece, hand } = offer.layout.order.cuts[i].label

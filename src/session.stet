@@ -43,6 +43,31 @@ spec fn Session.has_plans_of(self, before: Session) -> Bool {
   }
 }
 
+// A layout is the best of the call that it names, and a call only says that it rests if it does.
+spec fn Session.bears_out(self, event: Event) -> Bool {
+  match event {
+    :layout(marker) => @calls.get(marker.call) is some(call) and marker.shows(call.best())
+    :resting(resting) => @calls.get(resting.call) is some(call) and call.rest() == resting.why
+    else => true
+  }
+}
+
+spec fn sends_layout(events: [Event], name: Name) -> Bool {
+  any event in events { event is :layout(marker) and marker.call == name }
+}
+
+// Each call has either sent a shorter layout, or sent none and has the same offers as before.
+spec fn Session.has_streamed(self, before: Session, events: [Event]) -> Bool {
+  every name, later in @calls {
+    before.calls.get(name) is some(earlier)
+      and if sends_layout(events, name) {
+        call.comes_after(later.best(), earlier.best())
+      } else {
+        later.offers == earlier.offers
+      }
+  }
+}
+
 pub fn Session.new() -> Session { Session {} }
 
 pub fn Session.has_calls(self) -> Bool { not @calls.is_empty() }
@@ -59,9 +84,22 @@ pub fn Session.answer(edit self, request: Request, has_memory: Bool) -> List<Eve
   // Any other request does what it asks.
   claim if result is not [:refused(_)] {
     match request {
-      :nest(nest) => not (old @calls).has(nest.call) and @has_opened(nest)
-      :pin(pins) => @has_pinned(old self, pins)
+      :nest(nest) =>
+        @has_opened(nest) and not (old @calls).has(nest.call) and sends_layout(result, nest.call)
+      :pin(pins) => @has_pinned(old self, pins) and sends_layout(result, pins.call)
       :accept(_) | :cancel(_) => not @calls.has(request.call())
+    }
+  }
+
+  claim every event in result { @bears_out(event) }
+
+  // A layout that's on offer can always be accepted, and it's the one that the cutter gets.
+  claim if request is :accept(accept) {
+    offers = (old @calls).get(accept.call)?.offers else []
+    if offers.first_where(offer => offer.number == accept.layout) is some(offer) {
+      result is [:accepted(marker)] and marker.call == accept.call and marker.shows(offer)
+    } else {
+      result is [:refused(_)]
     }
   }
 
@@ -133,6 +171,9 @@ pub fn Session.is_searching(self) -> Bool { @calls.any((_, call) => call.rest() 
 pub fn Session.advance(edit self) -> List<Event>? {
   // The search neither opens a call nor ends one, and it pins nothing.
   claim @has_plans_of(old self)
+  claim if result is some(events) {
+    @has_streamed(old self, events) and every event in events { @bears_out(event) }
+  }
 
   names = @calls.keys().filter(name => @calls[name].rest() is none)
   slices = tasks.map(names, name => {
@@ -140,15 +181,32 @@ pub fn Session.advance(edit self) -> List<Event>? {
     cores.compute(() => call.search_a_slice())
   })
 
+  prove every i in 0..names.size { not names[..i].has(names[i]) }
   var events = List<Event>()
   for i, name in names {
     invariant @continues(old self)
     invariant @has_plans_of(old self)
+    invariant @has_streamed(old self, events)
+    invariant every event in events { @bears_out(event) }
+    invariant every event in events {
+      match event {
+        :layout(marker) => names[..i].has(marker.call)
+        :resting(resting) => names[..i].has(resting.call)
+        else => true
+      }
+    }
 
+    spec sent = events
+    prove not sends_layout(sent, name)
     var call = copy @calls[name].value
     if call.advance(try slices[i]) { events.push(:layout(Marker(name, call.best()))) }
     events.append(news_of_rest(name, call))
     @calls[name] = Frozen.of(call)
+
+    // Only this call's part of `has_streamed` has changed.
+    prove every other: Name {
+      if other != name { sends_layout(events, other) == sends_layout(sent, other) }
+    }
   }
 
   events
