@@ -14,6 +14,19 @@ pub data Cell { x: Int, y: Int }
 
 // In a row, `#` is cloth and `.` is not. The grain runs along the rows.
 pub type Drawing { rows: List<Text>, pub readonly length: Extent, pub readonly width: Extent }
+  claim @rows.size == @width and every row in @rows { row.size == @length }
+
+  // It has no blank margin, so a piece really is as long and as wide as its drawing.
+  claim has_row(@rows, 0) and has_row(@rows, @width - 1)
+  claim has_column(@rows, 0) and has_column(@rows, @length - 1)
+
+spec fn has_row(rows: [Text], y: Int) -> Bool {
+  any x: Int { is_drawn(rows, Cell { x, y }) }
+}
+
+spec fn has_column(rows: [Text], x: Int) -> Bool {
+  any y: Int { is_drawn(rows, Cell { x, y }) }
+}
 
 pub table Flaw  | advice: Str {
   wrong_size    | "a drawing has 1 to {max_extent} rows, of 1 to {max_extent} cells"
@@ -48,6 +61,8 @@ pub spec fn is_drawn(rows: [Text], cell: Cell) -> Bool {
 }
 
 fn count_runs(size: Extent, is_cloth: fn(Int) -> Bool) -> Int {
+  claim result == 0 or any at in 0..size { is_cloth(at) }
+
   var runs = 0
   for at in 0..size {
     if is_cloth(at) and (at == 0 or not is_cloth(at - 1)) { runs += 1 }
@@ -61,4 +76,34 @@ pub fn Drawing.has(self, cell: Cell) -> Bool {
   0 <= cell.x < @length and 0 <= cell.y < @width and @rows.get(cell.y)?.get(cell.x) == '#'
 }
 
-pub fn Drawing.area(self) -> Int { @rows.sum(row => row.count("#")) }
+pub fn Drawing.area(self) -> Int {
+  claim result == @cells().size
+
+  @rows.sum(row => row.count("#"))
+}
+
+// Lists each cell that's cloth, once.
+pub spec fn Drawing.cells(self) -> [Cell] {
+  claim result.all_distinct(cell => cell) and every cell in result { @has(cell) }
+
+  @cells_above(@width)
+}
+
+spec fn Drawing.cells_above(self, y: Int) -> [Cell] {
+  require 0 <= y <= @width
+  claim result.size == @rows[..y].sum(row => row.count("#"))
+  claim result.all_distinct(cell => cell) and every cell in result { @has(cell) and cell.y < y }
+
+  if y == 0 { [] } else { @cells_above(y - 1) + @cells_left_of(@length, y - 1) }
+}
+
+spec fn Drawing.cells_left_of(self, x: Int, y: Int) -> [Cell] {
+  require 0 <= x <= @length, 0 <= y < @width
+  claim result.size == @rows[y].bytes[..x].count(cell => cell == '#')
+  claim result.all_distinct(cell => cell)
+  claim every cell in result { @has(cell) and cell.x < x and cell.y == y }
+
+  if x == 0 { return [] }
+  last = Cell { x: x - 1, y }
+  if @has(last) { @cells_left_of(x - 1, y) + [last] } else { @cells_left_of(x - 1, y) }
+}

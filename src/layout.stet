@@ -7,7 +7,7 @@ import ./placing { Spot, covers, length_of, lies_on, on_cloth, place, width_of }
 pub type Layout {
   pub readonly order: Frozen<Order>,
   pub readonly spots: List<Spot>,
-  pub readonly length: Int,
+  pub readonly length: Size,
 }
   claim @spots.size == @order.cuts.size
   claim every i, cut in @order.cuts { cut.turns.has(@spots[i].turn) }
@@ -18,8 +18,9 @@ pub type Layout {
   }
 
 spec fn stays_within(cut: Cut, spot: Spot, length: Int, width: Int) -> Bool {
-  every x: Int, y: Int {
-    if lies_on(cut, spot, x, y) { 0 <= x < length and 0 <= y < width }
+  every cell: Cell {
+    (x, y) = place(cut, spot, cell)
+    if cut.drawing.has(cell) { 0 <= x < length and 0 <= y < width }
   }
 }
 

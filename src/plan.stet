@@ -1,4 +1,5 @@
 // What the search needs to know about an order, worked out once.
+import ./bounds
 import ./layout
 import ./order { Label, Order, Refusal, Turn }
 import ./outline { Outline }
