@@ -34,7 +34,7 @@ spec fn is_cut_once(cuts: [Cut], spots: [Spot], x: Int, y: Int) -> Bool {
 }
 
 // The marks are a whole number of repeats apart, and the plaid runs the same way on both pieces.
-spec fn is_matched(plaid: Plaid, cuts: [Cut], spots: [Spot], join: Join) -> Bool {
+pub spec fn is_matched(plaid: Plaid, cuts: [Cut], spots: [Spot], join: Join) -> Bool {
   if max(join.a.cut, join.b.cut) >= min(cuts.size, spots.size) { return false }
   a = place(cuts[join.a.cut], spots[join.a.cut], join.a.cell)
   b = place(cuts[join.b.cut], spots[join.b.cut], join.b.cell)

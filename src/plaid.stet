@@ -1,8 +1,12 @@
 // Works out where pieces may lie so that their seams match. Seams tie pieces into groups. Once one
 // piece of a group is laid, each of the others has its turn, and may only move by whole repeats.
+part proofs/plaid
+
+import ./bounds
 import ./drawing { Cell }
+import ./layout { Layout, is_matched }
 import ./order { Join, Order, Plaid, Turn }
-import ./placing { Spot, on_cloth }
+import ./placing { Spot, on_cloth, place }
 
 // The spots that are a whole number of steps from `first`, which is the nearest to the origin.
 pub data Lattice { first: Spot, step: Cell }
@@ -12,7 +16,17 @@ pub fn Lattice.free(turn: Turn) -> Lattice {
   Lattice { first: Spot { x: 0, y: 0, turn }, step: Cell { x: 1, y: 1 } }
 }
 
+pub spec fn Lattice.includes(self, spot: Spot) -> Bool {
+  @step.x > 0
+    and @step.y > 0
+    and spot.turn == @first.turn
+    and spot.x.floor_mod(@step.x) == @first.x
+    and spot.y.floor_mod(@step.y) == @first.y
+}
+
 pub fn Lattice.has(self, spot: Spot) -> Bool {
+  claim if @includes(spot) { result }
+
   Spot { ..spot, x: spot.x.floor_mod(@step.x), y: spot.y.floor_mod(@step.y) } == @first
 }
 
@@ -33,10 +47,27 @@ fn nearest_step(first: Int, step: Int, wanted: Int, last: Int) -> Int {
   first + max(min(wanted + step / 2, last) - first, 0) / step * step
 }
 
-pub type Groups { repeat: Plaid, groups: List<Group>, ties: List<Tie> }
+pub type Groups {
+  pub readonly order: Frozen<Order>,
+  repeat: Plaid,
+  groups: List<Group>,
+  ties: List<Tie>,
+}
+  claim @ties.size == @order.cuts.size
+  claim every tie in @ties { 0 <= tie.group < @groups.size }
+
+  // A group rules out no turn and no spot that some layout has.
+  claim every group in @groups { has_every_turn(@order, group.first, group.turns) }
+  claim every piece, tie in @ties {
+    is_offset(@order, @repeat, @groups[tie.group].first, piece, tie.offsets)
+  }
+
+  claim every number, group in @groups {
+    every member in group.members { @ties.get(member)?.group == number }
+  }
 
 // `turns` are those in which all of the group's seams can match at once.
-data Group { members: List<Int>, turns: List<Turn> }
+data Group { first: Int, members: List<Int>, turns: List<Turn> }
 
 // A piece's group, and where the piece may lie when the group's first member is at the origin.
 // `offsets` has an entry for each turn, at `turn / 90`.
@@ -44,11 +75,15 @@ data Tie { group: Int, offsets: List<Cell> }
 
 const all_turns: List<Turn> = [0, 90, 180, 270]
 
-pub fn Groups.new(order: Order) -> Groups {
+pub fn Groups.new(order: Frozen<Order>) -> Groups {
+  claim result.order == order
+
   // On plain cloth, seams tie nothing.
   repeat = order.cloth.plaid else Plaid { along: 1, across: 1 }
   var joins_at = List.filled(order.cuts.size, List<Join>())
   for join in order.joins {
+    invariant lists_joins(order, repeat, joins_at)
+
     if order.cloth.plaid is none { break }
     joins_at[join.a.cut].push(join)
     joins_at[join.b.cut].push(Join { a: join.b, b: join.a })
@@ -56,33 +91,72 @@ pub fn Groups.new(order: Order) -> Groups {
 
   var groups = List<Group>(), ties = List<Tie?>.filled(order.cuts.size, none)
   for first in 0..ties.size {
+    invariant ties.size == order.cuts.size
+    invariant every group in groups { has_every_turn(order, group.first, group.turns) }
+    invariant every piece, entry in ties {
+      if entry is some(tie) {
+        0 <= tie.group < groups.size
+          and is_offset(order, repeat, groups[tie.group].first, piece, tie.offsets)
+      }
+    }
+
+    invariant every number, group in groups {
+      every member in group.members { is_in_group(ties, member, number) }
+    }
+
     if ties[first] is not none { continue }
-    ties[first] = Tie { group: groups.size, offsets: List.filled(4, Cell { x: 0, y: 0 }) }
-    groups.push(follow_seams(order, repeat, joins_at, first, edit ties))
+    groups.push(follow_seams(order, repeat, joins_at, first, groups.size, edit ties))
   }
 
-  Groups { repeat, groups, ties: ties.map(tie => tie else panic("every piece is in a group")) }
+  Groups {
+    order,
+    repeat,
+    groups,
+    ties: ties.map(tie => tie else panic("every piece is in a group")),
+  }
 }
 
-// Ties every piece that seams lead to from `first`.
+// Makes the group with this number, of `first` and every piece that seams lead to from it.
 fn follow_seams(
   order: Order,
   repeat: Plaid,
   joins_at: [List<Join>],
   first: Int,
+  number: Int,
   edit ties: [Tie?],
 ) -> Group {
-  var group = Group { members: [first], turns: all_turns }, unvisited: List<Int> = [first]
+  proved require lists_joins(order, repeat, joins_at) and ties.size == order.cuts.size
+  proved require 0 <= first < ties.size and ties[first] is none
+  proved require every tie in ties { tie?.group != number }
+  claim result.first == first and has_every_turn(order, first, result.turns)
+  claim has_tied(order, repeat, old ties, ties, first, number)
+  claim every member in result.members { is_in_group(ties, member, number) }
+
+  ties[first] = Tie { group: number, offsets: List.filled(4, Cell { x: 0, y: 0 }) }
+  var group = Group { first, members: [first], turns: all_turns }, unvisited: List<Int> = [first]
   while unvisited.pop() is some(piece) {
+    invariant group.first == first and has_every_turn(order, first, group.turns)
+    invariant has_tied(order, repeat, old ties, ties, first, number)
+    invariant every member in group.members { is_in_group(ties, member, number) }
+    invariant every member in unvisited { is_in_group(ties, member, number) }
+
     tie = ties[piece] else panic("a piece is tied before it's visited")
     for join in joins_at[piece] {
+      invariant group.first == first and has_every_turn(order, first, group.turns)
+      invariant has_tied(order, repeat, old ties, ties, first, number)
+      invariant every member in group.members { is_in_group(ties, member, number) }
+      invariant every member in unvisited { is_in_group(ties, member, number) }
+
       offsets =
         all_turns.map(turn => offset_across(order, repeat, join, tie.offsets[turn / 90], turn))
+      proof offsets_cross_a_seam(order, repeat, first, join, tie.offsets, offsets)
       if ties[join.b.cut] is some(earlier) {
+        if earlier.group != number { panic("an earlier group has followed all of its seams") }
+
         // The seams form a ring, which has to close.
         group.turns.retain(turn => earlier.offsets[turn / 90] == offsets[turn / 90])
       } else {
-        ties[join.b.cut] = Tie { group: tie.group, offsets }
+        ties[join.b.cut] = Tie { group: number, offsets }
         group.members.push(join.b.cut)
         unvisited.push(join.b.cut)
       }
@@ -94,20 +168,47 @@ fn follow_seams(
 
 // Where the join's second piece may lie, if its first is at `corner`.
 fn offset_across(order: Order, repeat: Plaid, join: Join, corner: Cell, turn: Turn) -> Cell {
+  claim is_across(order, repeat, join, corner, turn, result)
+
   a = on_cloth(order.cuts[join.a.cut], Spot { x: corner.x, y: corner.y, turn }, join.a.cell)
   b = on_cloth(order.cuts[join.b.cut], Spot { x: 0, y: 0, turn }, join.b.cell)
   Cell { x: (a.x - b.x).floor_mod(repeat.along), y: (a.y - b.y).floor_mod(repeat.across) }
 }
 
 // The pieces in this one's group, including itself.
-pub fn Groups.members(self, piece: Int) -> [Int] { @groups[@ties[piece].group].members }
+pub fn Groups.members(self, piece: Int) -> [Int] {
+  claim every member in result { @are_grouped(piece, member) }
+
+  @groups[@ties[piece].group].members
+}
 
 pub fn Groups.can_match(self, piece: Int, turn: Turn) -> Bool {
+  claim every layout: Layout {
+    if layout.order == @order and layout.spots.get(piece)?.turn == turn { result }
+  }
+
   @groups[@ties[piece].group].turns.has(turn)
+}
+
+pub spec fn Groups.are_grouped(self, piece: Int, other: Int) -> Bool {
+  0 <= piece < @ties.size and 0 <= other < @ties.size and @ties[piece].group == @ties[other].group
 }
 
 // Where `member` may lie, once `leader`, which is in its group, is at the spot.
 pub fn Groups.lattice(self, member: Int, leader: Int, spot: Spot) -> Lattice {
+  // No layout that has the leader there has the member anywhere else. Nor is the member in an
+  // earlier row than the lattice's first, wherever the leader is along the roll.
+  claim every layout: Layout {
+    if layout.order == @order and @are_grouped(leader, member) {
+      (led, found) = (layout.spots[leader], layout.spots[member])
+      found.turn == led.turn
+        and (if led == spot { result.includes(found) })
+        and (if (led.y, led.turn) == (spot.y, spot.turn) { result.first.y <= found.y })
+    }
+  } by {
+    follows_the_leader(self, layout, leader, member)
+  }
+
   if @members(member).size == 1 { return Lattice.free(spot.turn) }
 
   (mine, leaders) = (@ties[member].offsets[spot.turn / 90], @ties[leader].offsets[spot.turn / 90])
