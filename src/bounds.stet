@@ -1,8 +1,49 @@
 // What every layout has to take, however it was found. These follow from the rules in layout.stet.
 import ./drawing { Cell }
 import ./layout { Layout }
-import ./order { Cut }
-import ./placing { length_of, lies_on, place, width_of }
+import ./order { Cut, Order, Turn }
+import ./placing { Spot, length_of, lies_on, place, width_of }
+
+// In every layout, the piece has one of these turns.
+pub spec fn has_every_turn(order: Order, piece: Int, turns: [Turn]) -> Bool {
+  every layout: Layout {
+    if layout.order.value == order {
+      layout.spots.get(piece) is some(spot) and turns.has(spot.turn)
+    }
+  }
+}
+
+pub spec fn has_no_layout(order: Order) -> Bool {
+  every layout: Layout { layout.order.value != order }
+}
+
+pub spec fn keeps_pins(spots: [Spot], pins: [Spot?]) -> Bool {
+  every piece, pin in pins { pin is none or spots.get(piece) == pin }
+}
+
+// Of all the layouts that follow the rules and keep the pins, none is shorter than this.
+pub spec fn none_is_shorter(order: Order, pins: [Spot?], length: Int) -> Bool {
+  every layout: Layout {
+    if layout.order.value == order and keeps_pins(layout.spots, pins) { layout.length >= length }
+  }
+}
+
+pub spec fn is_boxed_in(layout: Layout, piece: Int) -> Bool {
+  cut = layout.order.cuts.get(piece) else return false
+  spot = layout.spots[piece]
+  0 <= spot.x <= layout.length - length_of(cut.drawing, spot.turn)
+    and 0 <= spot.y <= layout.order.cloth.width - width_of(cut.drawing, spot.turn)
+}
+
+pub proof fn boxes_are_on_cloth(order: Order) {
+  claim every layout: Layout {
+    every piece in 0..order.cuts.size {
+      if layout.order.value == order { is_boxed_in(layout, piece) }
+    }
+  } by {
+    if layout.order.value == order { box_is_on_cloth(layout, piece) }
+  }
+}
 
 // The whole of a piece's bounding box is on the cloth.
 pub proof fn box_is_on_cloth(layout: Layout, piece: Int) {

@@ -1,4 +1,5 @@
 // One size mix that a cutter is trying, and the layouts that are on offer for it.
+import ./bounds { keeps_pins, none_is_shorter }
 import ./first_fit
 import ./layout { Layout }
 import ./order { Label, Order, Refusal }
@@ -54,10 +55,6 @@ pub spec fn Call.continues(self, before: Call) -> Bool {
     }
 }
 
-spec fn keeps_pins(spots: [Spot], pins: [Spot?]) -> Bool {
-  every piece, pin in pins { pin is none or spots.get(piece) == pin }
-}
-
 pub spec fn comes_after(later: Offer, earlier: Offer) -> Bool {
   later.number > earlier.number and later.layout.length < earlier.layout.length
 }
@@ -99,8 +96,14 @@ pub fn Call.offer(self, number: Int) -> Offer fails Refusal {
     else fail Refusal { reason: "layout {number} isn't on offer" }
 }
 
+pub spec fn Call.is_at_shortest(self) -> Bool {
+  none_is_shorter(@plan.order, @plan.pins, @best().layout.length)
+}
+
 pub fn Call.rest(self) -> Rest? {
-  if @search.is_at_shortest() { return :shortest_possible }
+  claim if result == :shortest_possible { @is_at_shortest() }
+
+  if @best().layout.length <= @plan.least_length { return :shortest_possible }
   if is_out_of_patience(@search, @patience) { :out_of_patience } else { none }
 }
 

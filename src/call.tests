@@ -74,7 +74,7 @@ test "the search's layouts pass the check, and never beat the least length" (see
   var rng = random.new(seed)
   var call = Call(random_order(edit rng).value, patience: 30)
   call.run()
-  expect call.best().layout.length >= call.plan.least_length()
+  expect call.best().layout.length >= call.plan.least_length
 }
 
 test "only the latest 256 layouts stay on offer" {

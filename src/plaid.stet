@@ -2,7 +2,7 @@
 // piece of a group is laid, each of the others has its turn, and may only move by whole repeats.
 part proofs/plaid
 
-import ./bounds
+import ./bounds { has_every_turn }
 import ./drawing { Cell }
 import ./layout { Layout, is_matched }
 import ./order { Join, Order, Plaid, Turn }
@@ -178,6 +178,15 @@ fn offset_across(order: Order, repeat: Plaid, join: Join, corner: Cell, turn: Tu
 // The pieces in this one's group, including itself.
 pub fn Groups.members(self, piece: Int) -> [Int] {
   claim every member in result { @are_grouped(piece, member) }
+
+  // In any layout, they're all turned the same way.
+  claim every layout: Layout {
+    every member in result {
+      if layout.order == @order { layout.spots[member].turn == layout.spots[piece].turn }
+    }
+  } by {
+    if layout.order == @order { follows_the_leader(self, layout, piece, member) }
+  }
 
   @groups[@ties[piece].group].members
 }

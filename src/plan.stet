@@ -1,9 +1,9 @@
 // What the search needs to know about an order, worked out once.
-import ./bounds
-import ./layout
+import ./bounds { has_every_turn, keeps_pins, none_is_shorter }
+import ./layout { Layout }
 import ./order { Label, Order, Refusal, Turn }
 import ./outline { Outline }
-import ./placing { Spot }
+import ./placing { Spot, length_of, width_of }
 import ./plaid { Groups }
 
 // The furthest along the roll that a piece may be pinned, which is past the end of any first
@@ -15,9 +15,14 @@ pub type Plan {
   pub readonly order: Frozen<Order>,
   pub readonly groups: Groups,
   pub readonly pins: List<Spot?>,
+  // No layout is shorter than this, though there may be none that's this short.
+  pub readonly least_length: Int = 0,
   parts: List<Part>,
 }
-  claim @pins.size == @order.cuts.size
+  claim @pins.size == @order.cuts.size and @parts.size == @order.cuts.size
+  claim @groups.order == @order
+  claim none_is_shorter(@order, @pins, @least_length)
+  claim every piece, part in @parts { has_every_turn(@order, piece, part.turns) }
 
 // `turns` are those in which the piece fits across the cloth, along with the rest of its group.
 // `outlines` has one for each of them, at `turn / 90`, and all of a size's garments share them.
@@ -25,6 +30,7 @@ data Part { turns: List<Turn>, outlines: List<Frozen<Outline>?> }
 
 pub fn Plan.new(order: Frozen<Order>) -> Plan fails Refusal {
   claim if succeeds { identical(result.order, order) and result.has_no_pins() }
+  claim if fails { bounds.has_no_layout(order) }
 
   pins = List<Spot?>.filled(order.cuts.size, none)
   var plan = Plan { order, groups: Groups(order), pins, parts: parts_of(order) }
@@ -39,18 +45,25 @@ pub fn Plan.new(order: Frozen<Order>) -> Plan fails Refusal {
     for member in members { plan.parts[member].turns = turns }
   }
 
+  plan.least_length = plan.least_unpinned_length()
   plan
 }
 
 fn parts_of(order: Order) -> List<Part> {
-  var parts = List<Part>(), first_garments = Map<Label, Part>()
+  claim result.size == order.cuts.size
+  claim every piece, part in result { has_every_turn(order, piece, part.turns) }
+
+  proof bounds.boxes_are_on_cloth(order)
+  var parts = List<Part>(), first_garments = Map<Label, List<Frozen<Outline>?>>()
   for cut in order.cuts {
-    parts.push(first_garments.get_or_insert_by(Label { ..cut.label, garment: 1 }, () => {
-      turns = cut.turns.filter(turn => placing.width_of(cut.drawing, turn) <= order.cloth.width)
-      var outlines = List<Frozen<Outline>?>.filled(4, none)
-      for turn in turns { outlines[turn / 90] = Frozen.of(Outline(cut, turn)) }
-      Part { turns, outlines }
-    }))
+    turns = cut.turns.filter(turn => width_of(cut.drawing, turn) <= order.cloth.width)
+    outlines = first_garments.get_or_insert_by(Label { ..cut.label, garment: 1 }, () => {
+      var made = List<Frozen<Outline>?>.filled(4, none)
+      for turn in turns { made[turn / 90] = Frozen.of(Outline(cut, turn)) }
+      made
+    })
+
+    parts.push(Part { turns, outlines })
   }
 
   parts
@@ -58,6 +71,8 @@ fn parts_of(order: Order) -> List<Part> {
 
 // Returns the turns in which all of the piece's group can be laid, or says why there are none.
 fn Plan.turns_for_group(self, piece: Int) -> List<Turn> fails Refusal {
+  claim if succeeds { has_every_turn(@order, piece, result) } else { bounds.has_no_layout(@order) }
+
   seams = "the seams of {@order.cuts[piece].label} can't match"
   var turns =
     @turns(piece).filter(turn => @groups.members(piece).all(member => @turns(member).has(turn)))
@@ -68,25 +83,47 @@ fn Plan.turns_for_group(self, piece: Int) -> List<Turn> fails Refusal {
   turns.retain(turn => @groups.can_match(piece, turn))
   if turns.is_empty() { fail Refusal { reason: "{seams} all at once on this plaid" } }
 
-  turns.retain(turn => {
-    List
-      .filled_by(@last_y(piece, turn) + 1, y => Spot { x: 0, y, turn })
-      .any(spot => @has_room(piece, spot))
-  })
-
+  turns.retain(turn => @has_room_in_some_row(piece, turn))
   if turns.is_empty() { fail Refusal { reason: "{seams} within the cloth's width" } }
   turns
 }
 
-// No layout is shorter than this, though there may be none that's this short.
-pub fn Plan.least_length(self) -> Int {
-  var least = @order.area().ceil_div(@order.cloth.width)
-  for piece, part in @parts {
-    lengths = part.turns.map(turn => @outline(piece, turn).length)
-    least = max(least, lengths.min() else panic("the piece has a turn"))
-    if @pins[piece] is some(spot) {
-      least = max(least, spot.x + @outline(piece, spot.turn).length)
+fn Plan.has_room_in_some_row(self, leader: Int, turn: Turn) -> Bool {
+  claim every each: Layout {
+    if each.order == @order and each.spots.get(leader)?.turn == turn { result }
+  }
+
+  proof bounds.boxes_are_on_cloth(@order)
+  for y in 0..@last_y(leader, turn) + 1 {
+    invariant every each: Layout {
+      if each.order == @order and each.spots.get(leader) is some(led) {
+        led.turn != turn or led.y >= y
+      }
     }
+
+    if @has_room(leader, Spot { x: 0, y, turn }) { return true }
+  }
+
+  false
+}
+
+// The cloth has to hold the pieces' area, and each piece in the shortest of its turns.
+fn Plan.least_unpinned_length(self) -> Int {
+  claim none_is_shorter(@order, [], result)
+
+  proof bounds.boxes_are_on_cloth(@order)
+  var least = @order.area().ceil_div(@order.cloth.width)
+  prove every each: Layout {
+    if each.order == @order { each.length >= least }
+  } by {
+    bounds.cloth_holds_the_area(each)
+  }
+
+  for piece, part in @parts {
+    invariant none_is_shorter(@order, [], least)
+
+    lengths = part.turns.map(turn => length_of(@order.cuts[piece].drawing, turn))
+    least = max(least, lengths.min() else panic("the piece has a turn"))
   }
 
   least
@@ -102,7 +139,7 @@ pub fn Plan.outline(self, piece: Int, turn: Turn) -> read Outline {
 
 // The greatest y at which the piece is still on the cloth.
 pub fn Plan.last_y(self, piece: Int, turn: Turn) -> Int {
-  @order.cloth.width - @outline(piece, turn).width
+  @order.cloth.width - width_of(@order.cuts[piece].drawing, turn)
 }
 
 pub fn Plan.is_tied(self, piece: Int) -> Bool { @groups.members(piece).size > 1 }
@@ -110,6 +147,13 @@ pub fn Plan.is_tied(self, piece: Int) -> Bool { @groups.members(piece).size > 1 
 // Whether each piece of the leader's group has a row on the cloth where its seams match, once the
 // leader is at the spot.
 pub fn Plan.has_room(self, leader: Int, spot: Spot) -> Bool {
+  claim every each: Layout {
+    if each.order == @order and each.spots.get(leader) is some(led) {
+      if (led.y, led.turn) == (spot.y, spot.turn) { result }
+    }
+  }
+
+  proof bounds.boxes_are_on_cloth(@order)
   @groups.members(leader).all(member => {
     @groups.lattice(member, leader, spot).first.y <= @last_y(member, spot.turn)
   })
@@ -145,7 +189,9 @@ pub fn Plan.pin(edit self, piece: Size, spot: Spot) fails Refusal {
     fail Refusal { reason: "{label} can't be pinned there: {obstacle}" }
   }
 
+  proof bounds.boxes_are_on_cloth(@order)
   @pins[piece] = spot
+  @least_length = max(@least_length, spot.x + length_of(@order.cuts[piece].drawing, spot.turn))
 }
 
 fn Plan.obstacle(self, piece: Int, spot: Spot) -> Text? {

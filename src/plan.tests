@@ -36,16 +36,16 @@ test "seams tie nothing on plain cloth" {
 }
 
 test "the least length allows for the pieces' area, the longest piece, and the furthest pin" {
-  expect Plan(order_of(4, [piece("square", "##/##")], count: 3)).least_length() == 3
-  expect Plan(order_of(3, [piece("square", "##/##")], count: 4)).least_length() == 6
-  expect Plan(order_of(9, [piece("bar", "#####/#####", [0, 180])])).least_length() == 5
-  expect Plan(order_of(4, [piece("bar", "#####/#####", [0, 90])])).least_length() == 5
+  expect Plan(order_of(4, [piece("square", "##/##")], count: 3)).least_length == 3
+  expect Plan(order_of(3, [piece("square", "##/##")], count: 4)).least_length == 6
+  expect Plan(order_of(9, [piece("bar", "#####/#####", [0, 180])])).least_length == 5
+  expect Plan(order_of(4, [piece("bar", "#####/#####", [0, 90])])).least_length == 5
 
   var plan = Plan(order_of(9, [piece("bar", "#####/#####", [0, 90])]))
-  expect plan.least_length() == 2
+  expect plan.least_length == 2
   (turn, end) = each((0, 8), (90, 5))
   plan.pin(0, Spot { x: 3, y: 0, turn })
-  expect plan.least_length() == end
+  expect plan.least_length == end
 }
 
 // Tries a pair at every turn and row, and at every distance along the plaid's repeat.

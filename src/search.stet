@@ -14,7 +14,6 @@ pub type Search {
   rng: Rng,
   best: List<Spot>,
   best_length: Int,
-  least_length: Int,
   // How much shorter the attempt is than the best layout. It's halved when an attempt fails.
   squeeze: Int,
   attempt: Attempt?,
@@ -36,7 +35,6 @@ pub fn Search.new(plan: Frozen<Plan>, spots: [Spot]) -> Search {
     rng: random.new(1),
     best: copy spots,
     best_length,
-    least_length: plan.least_length(),
     squeeze: best_length.ceil_div(64),
     attempt: none,
   }
@@ -57,7 +55,7 @@ fn length_taken(plan: Plan, spots: [Spot]) -> Int {
 }
 
 // Whether it's certain that no layout is shorter.
-pub fn Search.is_at_shortest(self) -> Bool { @best_length <= @least_length }
+pub fn Search.is_at_shortest(self) -> Bool { @best_length <= @plan.least_length }
 
 // Takes one small step, and adds its effort to `work`. Returns true if it found a shorter layout.
 pub fn Search.step(edit self, edit work: Int) -> Bool {
@@ -107,7 +105,7 @@ pub fn Search.step(edit self, edit work: Int) -> Bool {
 
 // Takes a strip out of the best layout at a random place, and closes up the pieces beyond it.
 fn Search.squeezed_board(edit self) -> Board {
-  length = max(@best_length - @squeeze, @least_length)
+  length = max(@best_length - @squeeze, @plan.least_length)
   (strip_at, strip) = (@rng.below(@best_length), @best_length - length)
   closed_up = List.filled_by(@best.size, piece => {
     spot = @best[piece]

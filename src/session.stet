@@ -43,11 +43,14 @@ spec fn Session.has_plans_of(self, before: Session) -> Bool {
   }
 }
 
-// A layout is the best of the call that it names, and a call only says that it rests if it does.
+// A layout is the best of the call that it names. A call only says that it rests if it does, and
+// only says `shortest_possible` if that's true.
 spec fn Session.bears_out(self, event: Event) -> Bool {
   match event {
     :layout(marker) => @calls.get(marker.call) is some(call) and marker.shows(call.best())
-    :resting(resting) => @calls.get(resting.call) is some(call) and call.rest() == resting.why
+    :resting(resting) => @calls.get(resting.call) is some(call)
+      and call.rest() == resting.why
+      and (if resting.why is :shortest_possible { call.is_at_shortest() })
     else => true
   }
 }

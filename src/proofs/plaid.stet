@@ -1,15 +1,6 @@
 // Why the groups rule out nothing that a layout could do.
 part of plaid
 
-// In every layout, the piece has one of these turns.
-spec fn has_every_turn(order: Order, piece: Int, turns: [Turn]) -> Bool {
-  every layout: Layout {
-    if layout.order.value == order {
-      layout.spots.get(piece) is some(spot) and turns.has(spot.turn)
-    }
-  }
-}
-
 // In every layout, the piece is turned as `first` is, and lies at that turn's offset from it.
 spec fn is_offset(order: Order, repeat: Plaid, first: Int, piece: Int, offsets: [Cell]) -> Bool {
   offsets.size == 4 and every layout: Layout {
