@@ -64,6 +64,8 @@ pub fn Call.new(take order: Order, patience: Patience?) -> Call fails Refusal {
     identical(result.plan.order.value, old order) and result.plan.has_no_pins()
   }
 
+  claim if fails { bounds.has_no_layout(old order) }
+
   plan = Frozen.of(Plan(Frozen.of(order)))
   layout = checked(plan, first_fit.lay_out(plan))
   search = Frozen.of(Search(plan, layout.spots))
@@ -147,7 +149,7 @@ pub fn Call.advance(edit self, slice: Slice) -> Bool {
 // Adds pins, and withdraws the layouts that disagree with them. The search goes on from the
 // shortest that's left, or from a new one if none is.
 pub fn Call.pin(edit self, pins: [Pin]) fails Refusal {
-  claim if fails { identical(self, old self) }
+  claim if fails { identical(self, old self) and are_impossible(@plan, pins) }
 
   // A pin stays for good, and each new one is on the piece that it names.
   claim @continues(old self)
@@ -186,6 +188,19 @@ pub spec fn adds_only(after: Plan, before: Plan, pins: [Pin]) -> Bool {
   }
 }
 
+// A pin is past the limit, or else no layout has these pins along with those of the plan.
+pub spec fn are_impossible(before: Plan, pins: [Pin]) -> Bool {
+  pins.any(pin => pin.spot.x > plan.max_pin_x)
+    or every each: Layout { not has_all(each, before, pins) }
+}
+
+spec fn has_all(layout: Layout, plan: Plan, pins: [Pin]) -> Bool {
+  layout.order == plan.order and keeps_pins(layout.spots, plan.pins) and every pin in pins {
+    layout.order.cuts.find_where(cut => cut.label == pin.label) is some(piece)
+      and layout.spots[piece] == pin.spot
+  }
+}
+
 fn with_pins(before: Plan, pins: [Pin]) -> Plan fails Refusal {
   claim if succeeds {
     result.order == before.order and plan.extends(result.pins, before.pins)
@@ -195,10 +210,14 @@ fn with_pins(before: Plan, pins: [Pin]) -> Plan fails Refusal {
     every pin in pins { holds(result, pin) }
   }
 
-  claim if succeeds { adds_only(result, before, pins) }
+  claim if succeeds { adds_only(result, before, pins) } else { are_impossible(before, pins) }
 
   var pinned = before
   for pin in pins {
+    invariant every each: Layout {
+      if has_all(each, before, pins) { keeps_pins(each.spots, pinned.pins) }
+    }
+
     piece = pinned.order.cuts.find_where(cut => cut.label == pin.label)
       else fail Refusal { reason: "{pin.label} isn't in this mix" }
 

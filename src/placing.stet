@@ -77,6 +77,24 @@ pub spec fn lies_on(cut: Cut, spot: Spot, x: Int, y: Int) -> Bool {
   any drawn: Cell { cut.drawing.has(drawn) and place(cut, spot, drawn) == (x, y) }
 }
 
+pub fn share_a_cell(cut: Cut, spot: Spot, other: Cut, other_spot: Spot) -> Bool {
+  claim if result {
+    any x: Int, y: Int {
+      lies_on(cut, spot, x, y) and lies_on(other, other_spot, x, y)
+    }
+  }
+
+  for y in spot.y..spot.y + width_of(cut.drawing, spot.turn) {
+    for x in spot.x..spot.x + length_of(cut.drawing, spot.turn) {
+      if covers(cut, spot, Cell { x, y }) and covers(other, other_spot, Cell { x, y }) {
+        return true
+      }
+    }
+  }
+
+  false
+}
+
 // However a piece is laid, it's never stretched, a right one is always flipped over, and no other
 // is. So nobody gets two left fronts.
 pub proof fn keeps_its_shape_and_hand(cut: Cut, spot: Spot, a: Cell, b: Cell, c: Cell) {

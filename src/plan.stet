@@ -8,7 +8,7 @@ import ./plaid { Groups }
 
 // The furthest along the roll that a piece may be pinned, which is past the end of any first
 // layout.
-const max_pin_x = 2_000_000
+pub const max_pin_x = 2_000_000
 
 // A piece is known by its position in the order's cuts.
 pub type Plan {
@@ -173,10 +173,18 @@ pub spec fn extends(after: [Spot?], before: [Spot?]) -> Bool {
   after.size == before.size and every piece, pin in before { pin is none or after[piece] == pin }
 }
 
+// No layout that keeps the pins has the piece at this spot.
+pub spec fn Plan.rules_out(self, piece: Int, spot: Spot) -> Bool {
+  every each: Layout {
+    if each.order == @order and keeps_pins(each.spots, @pins) { each.spots.get(piece) != spot }
+  }
+}
+
 // Pins the piece, unless there would then be no layout.
 pub fn Plan.pin(edit self, piece: Size, spot: Spot) fails Refusal {
   claim @order == old @order and extends(@pins, old @pins)
   claim if succeeds { @pins.get(piece) == some(some(spot)) }
+  claim if fails { spot.x > max_pin_x or (old self).rules_out(piece, spot) }
   claim every other in 0..@pins.size { other == piece or @pins[other] == (old @pins)[other] }
 
   label = @order.cuts[piece].label
@@ -195,6 +203,10 @@ pub fn Plan.pin(edit self, piece: Size, spot: Spot) fails Refusal {
 }
 
 fn Plan.obstacle(self, piece: Int, spot: Spot) -> Text? {
+  claim if result is not none { spot.x > max_pin_x or @rules_out(piece, spot) }
+  proved require @pins.get(piece) == some(none)
+
+  proof bounds.boxes_are_on_cloth(@order)
   cut = @order.cuts[piece]
   if not cut.turns.has(spot.turn) { return "it may not be turned that way" }
   if not layout.is_on_cloth(cut, spot, @order.cloth.width) { return "it would be off the cloth" }
@@ -206,7 +218,12 @@ fn Plan.obstacle(self, piece: Int, spot: Spot) -> Text? {
   for other, pin in @pins {
     other_spot = pin else continue
     (dx, dy) = (other_spot.x - spot.x, other_spot.y - spot.y)
-    if @outline(piece, spot.turn).overlap(@outline(other, other_spot.turn), dx, dy) > 0 {
+    if @outline(piece, spot.turn).overlap(@outline(other, other_spot.turn), dx, dy) == 0 {
+      continue
+    }
+
+    // Outlines are quick but aren't proved, so the drawings have the last word on a refusal.
+    if placing.share_a_cell(cut, spot, @order.cuts[other], other_spot) {
       return "it would overlap {@order.cuts[other].label}"
     }
   }

@@ -1,6 +1,7 @@
 // One connection's open calls, and what each request does to them.
 import cores
 import tasks
+import ./bounds
 import ./call { Call, Pin }
 import ./order { Name, Order, Refusal }
 import ./protocol {
@@ -28,11 +29,15 @@ spec fn Session.has_opened(self, nest: Nest) -> Bool {
   opened.plan.order.is_for(nest.cloth, nest.sizes) and opened.plan.has_no_pins()
 }
 
+spec fn pins_asked(pins: Pins) -> [Pin] {
+  pins.pieces.map(piece => Pin { label: piece.label(), spot: piece.spot() })
+}
+
 // The call has each of the pins, and no others that it didn't have before.
 spec fn Session.has_pinned(self, before: Session, pins: Pins) -> Bool {
   earlier = before.calls.get(pins.call) else return false
   pinned = @calls.get(pins.call) else return false
-  asked = pins.pieces.map(piece => Pin { label: piece.label(), spot: piece.spot() })
+  asked = pins_asked(pins)
   (every pin in asked { call.holds(pinned.plan, pin) })
     and call.adds_only(pinned.plan, earlier.plan, asked)
 }
@@ -83,6 +88,17 @@ pub fn Session.answer(edit self, request: Request, has_memory: Bool) -> List<Eve
   }
 
   claim if result is [:refused(_)] { identical(self, old self) }
+
+  // A mix or a pin that's well formed and within the limits is only refused if it has no layout.
+  claim if request is :nest(nest) and result is [:refused(_)] {
+    if has_memory and @calls.size < max_calls and not @calls.has(nest.call) {
+      if Order(nest.cloth, nest.sizes) returns order { bounds.has_no_layout(order) }
+    }
+  }
+
+  claim if request is :pin(pins) and result is [:refused(_)] {
+    if @calls.get(pins.call) is some(open) { call.are_impossible(open.plan, pins_asked(pins)) }
+  }
 
   // Any other request does what it asks.
   claim if result is not [:refused(_)] {
