@@ -116,6 +116,21 @@ test "the search closes up around a piece that's pinned at a new spot" {
   expect call.best().layout.spots[1] == Spot { x: 20, y: 1, turn: 0 }
 }
 
+test "patience counts the moves since the last shorter layout" {
+  var call = Call(plaid_shirts(75, 4, 3), patience: 200), search = copy call.search.value
+  var work = 0, layouts = 0
+  while search.idle_moves < 200 {
+    if search.step(edit work) {
+      expect search.idle_moves == 0
+      layouts += 1
+    }
+  }
+
+  call.run()
+  expect layouts > 1 and call.rest() == :out_of_patience
+  expect call.search.idle_moves == 200 and call.best().layout.spots == search.best_spots()
+}
+
 test "an empty list of pins wakes a search that ran out of patience" {
   var call = Call(order_of(3, [piece("square", "##/##")], count: 2).value, patience: 5)
   call.run()

@@ -1,7 +1,8 @@
 // These tests run the real main on a simulated network and clock.
 import json
 import tasks
-import server/scenarios { checkpoint, send_sigterm, wait, write_bytes, write_bytes_until }
+import server/scenarios { checkpoint, close, send_sigterm, wait, write_bytes, write_bytes_until }
+import ./model
 import ./protocol { Event, Marker }
 
 fn with_server(scenario: fn()) {
@@ -66,6 +67,28 @@ fn refusal(call: Str, reason: Str) -> List<Text> {
   [`{"event":"refused","call":"` + call + `","reason":"` + reason + `"}`]
 }
 
+const skirts: [u8] = embed "../examples/skirts.jsonl"
+
+test "the README's example does as it says" with scenarios {
+  with_server(() => {
+    :nest(nest) = protocol.parse_request(skirts) else panic("the example isn't a nest")
+    lines = send("ann", [skirts.utf8_lossy().trim()])
+    expect lines[0] == `{"event":"started","call":"two-small","pieces":8,"area":106}`
+    layouts = layouts_in(lines, "two-small")
+    expect layouts.map(marker => marker.length) == [20, 12]
+    expect layouts.all(marker => model.broken_rule(nest, [], marker) is none)
+  })
+}
+
+test "a piece that lists no turns isn't turned" with scenarios {
+  with_server(() => {
+    _ = send("ann", [cuffs("a", 1)])
+    cuff = `{"size":"S","garment":1,"piece":"cuff","hand":"left","x":0,"y":0,"turn":`
+    expect send("ann", [`{"op":"pin","call":"a","pieces":[` + cuff + "{each(90, 180, 270)}}]}"])[0]
+      .contains("it may not be turned that way")
+  })
+}
+
 test "accepting a layout repeats it, and ends just that call" with scenarios {
   with_server(() => {
     first = send("ann", [cuffs("a", 1)])
@@ -111,6 +134,17 @@ test "a search that would go on forever ends when a layout is accepted" with sce
   })
 }
 
+// A search that went on would keep the simulated clock from ever getting through the hour.
+test "a search that would go on forever ends with its connection" with scenarios {
+  with_server(() => {
+    request = bars("a", has_spare_row: true) + "\n"
+    _ = write_bytes_until("ann", request, 1s, reply => reply.contains(`"layout":2`))
+    close("ann")
+    wait(1h)
+    expect send("ann", [accept("a", 2)]) == refusal("a", "no such call is open")
+  })
+}
+
 test "a pin is answered with a layout that keeps it, and the search goes on" with scenarios {
   with_server(() => {
     _ = send("ann", [bars("a", more: `,"patience":50`)])
@@ -151,9 +185,12 @@ test "only a connection with no open call is closed for being idle" with scenari
   with_server(() => {
     _ = send("ann", [cuffs("a", 1)])
     _ = send("bo", [cuffs("a", 1), cancel("a")])
+    wait(9m + 50s)
+    expect send("bo", []) == []
+    wait(20s)
+    expect send("bo", []) == [`{"event":"bye","reason":"the connection was idle for too long"}`]
     wait(1h)
     expect send("ann", [accept("a", 1)])[0].contains("accepted")
-    expect send("bo", []) == [`{"event":"bye","reason":"the connection was idle for too long"}`]
   })
 }
 
@@ -169,7 +206,7 @@ test "a mistaken request is refused, and the connection stays open" with scenari
 
 test "a line of some other protocol closes the connection" with scenarios {
   with_server(() => {
-    reply = write_bytes("ann", "HELO\n{cuffs("a", 1)}\n", 1s)
+    reply = write_bytes("ann", "{each("HELO", "", "[]", `{"call":"a"}`)}\n{cuffs("a", 1)}\n", 1s)
     expect reply.bytes() == `{"event":"bye","reason":"that line isn't a request"}` + "\n"
     expect reply.is_closed()
   })
@@ -180,6 +217,17 @@ test "a cutter who stalls partway through a line is disconnected" with scenarios
     _ = send("ann", [cuffs("a", 1)])
     expect not write_bytes("ann", `{"op":`, 50s).is_closed()
     expect write_bytes("ann", "", 20s).is_closed()
+  })
+}
+
+test "a cutter who stops reading for a minute is disconnected" with scenarios {
+  with_server(() => {
+    // The replies are several times what the network holds.
+    requests = List.filled_by(8, i => cuffs("{i}", 250) + "\n").join("")
+    _ = write_bytes("ann", requests, 0s)
+    (stall, is_dropped) = each((50s, false), (70s, true))
+    wait(stall)
+    expect write_bytes("ann", "", 1s).is_closed() == is_dropped
   })
 }
 

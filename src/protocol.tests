@@ -1,0 +1,42 @@
+const sample = `{"op":"nest","call":"a","patience":5,`
+  + `"cloth":{"width":9,"plaid":{"along":2,"across":3}},`
+  + `"sizes":[{"name":"S","count":1,"pieces":[{"name":"tab","rows":["#"],"turns":[0]}]}]}`
+
+// Whether the sample is still a request once the value after `field` is replaced.
+fn is_read(field: Str, was: Str, value: Str) -> Bool {
+  before = `"` + field + `":` + was
+  if not sample.contains(before) { panic("the sample has no {before}") }
+  _ = parse_request(sample.replace(before, `"` + field + `":` + value)) catch bad {
+    if bad is :foreign { panic("a mistake would close the connection") }
+    return false
+  }
+
+  true
+}
+
+test is_read {
+  "width", "9", "1024"               => true
+  "width", "9", "1025"               => false
+  "width", "9", "0"                  => false
+  "along", "2", "1024"               => true
+  "along", "2", "1025"               => false
+  "along", "2", "0"                  => false
+  "across", "3", "1024"              => true
+  "across", "3", "1025"              => false
+  "across", "3", "0"                 => false
+  "patience", "5", "0"               => true
+  "patience", "5", "-1"              => false
+  "turns", "[0]", "[0,90,180,270]"   => true
+  "turns", "[0]", "[45]"             => false
+  "turns", "[0]", "[360]"            => false
+  "turns", "[0]", "[-90]"            => false
+  "turns", "[0]", `[0],"turn":90`    => false
+  "turns", "[0]", `[0],"turns":[90]` => false
+  "op", `"nest"`, `"nets"`           => false
+}
+
+test "a name has 1 to 64 bytes" {
+  (field, was) = each(("call", `"a"`), ("name", `"S"`), ("name", `"tab"`))
+  (name, fits) = each(("", false), ("é".repeat(32), true), ("é".repeat(32) + "s", false))
+  expect is_read(field, was, `"` + name + `"`) == fits
+}
