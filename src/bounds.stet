@@ -85,6 +85,7 @@ pub proof fn cloth_holds_the_area(layout: Layout) {
     numbers_differ(layout, a, b)
   }
 
+  // Each number is that of a cell of the cloth.
   prove every a in cells {
     0 <= number_of(layout, a) < layout.length * layout.order.cloth.width
   } by {
@@ -128,6 +129,9 @@ proof fn numbers_differ(layout: Layout, a: PieceCell, b: PieceCell) {
   require is_cell_of(layout.order.cuts, a), is_cell_of(layout.order.cuts, b)
   claim a == b or number_of(layout, a) != number_of(layout, b)
 
+  // Both are on the cloth, where no two pieces overlap.
   lands_inside(layout, a.piece, a.cell)
+
+  // With both in range, equal numbers would mean the same cell.
   lands_inside(layout, b.piece, b.cell)
 }

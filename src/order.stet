@@ -95,14 +95,9 @@ pub fn Order.new(cloth: Cloth, sizes: [Pattern]) -> Order fails Refusal {
 
   var cuts = List<Cut>()
   for at, size in sizes {
-    invariant every label: Label {
-      times_listed(cuts, label) == times_wanted(sizes[..at], label)
-    }
-
     invariant every cut in cuts { is_as_asked(cut, sizes) }
 
     for index, piece in size.pieces {
-      invariant every cut in cuts { is_as_asked(cut, sizes) }
       invariant every label: Label {
         times_listed(cuts, label)
           == times_wanted(sizes[..at], label)

@@ -82,8 +82,6 @@ pub fn Groups.new(order: Frozen<Order>) -> Groups {
   repeat = order.cloth.plaid else Plaid { along: 1, across: 1 }
   var joins_at = List.filled(order.cuts.size, List<Join>())
   for join in order.joins {
-    invariant lists_joins(order, repeat, joins_at)
-
     if order.cloth.plaid is none { break }
     joins_at[join.a.cut].push(join)
     joins_at[join.b.cut].push(Join { a: join.b, b: join.a })
@@ -91,8 +89,6 @@ pub fn Groups.new(order: Frozen<Order>) -> Groups {
 
   var groups = List<Group>(), ties = List<Tie?>.filled(order.cuts.size, none)
   for first in 0..ties.size {
-    invariant ties.size == order.cuts.size
-    invariant every group in groups { has_every_turn(order, group.first, group.turns) }
     invariant every piece, entry in ties {
       if entry is some(tie) {
         0 <= tie.group < groups.size
@@ -184,8 +180,6 @@ pub fn Groups.members(self, piece: Int) -> [Int] {
     every member in result {
       if layout.order == @order { layout.spots[member].turn == layout.spots[piece].turn }
     }
-  } by {
-    if layout.order == @order { follows_the_leader(self, layout, piece, member) }
   }
 
   @groups[@ties[piece].group].members

@@ -93,7 +93,6 @@ fn Plan.has_room_in_some_row(self, leader: Int, turn: Turn) -> Bool {
     if each.order == @order and each.spots.get(leader)?.turn == turn { result }
   }
 
-  proof bounds.boxes_are_on_cloth(@order)
   for y in 0..@last_y(leader, turn) + 1 {
     invariant every each: Layout {
       if each.order == @order and each.spots.get(leader) is some(led) {
@@ -120,8 +119,6 @@ fn Plan.least_unpinned_length(self) -> Int {
   }
 
   for piece, part in @parts {
-    invariant none_is_shorter(@order, [], least)
-
     lengths = part.turns.map(turn => length_of(@order.cuts[piece].drawing, turn))
     least = max(least, lengths.min() else panic("the piece has a turn"))
   }
@@ -197,7 +194,6 @@ pub fn Plan.pin(edit self, piece: Size, spot: Spot) fails Refusal {
     fail Refusal { reason: "{label} can't be pinned there: {obstacle}" }
   }
 
-  proof bounds.boxes_are_on_cloth(@order)
   @pins[piece] = spot
   @least_length = max(@least_length, spot.x + length_of(@order.cuts[piece].drawing, spot.turn))
 }

@@ -145,12 +145,4 @@ proof fn follows_the_leader(groups: Groups, layout: Layout, leader: Int, member:
   spec first = groups.groups[groups.ties[leader].group].first
   prove is_offset_in(layout, groups.repeat, first, leader, groups.ties[leader].offsets)
   prove is_offset_in(layout, groups.repeat, first, member, groups.ties[member].offsets)
-  remainder_follows(layout.spots[first].x, led.x, found.x, groups.repeat.along)
-  remainder_follows(layout.spots[first].y, led.y, found.y, groups.repeat.across)
-}
-
-proof fn remainder_follows(first: Int, led: Int, found: Int, repeat: Int) {
-  require repeat > 0
-  claim found.floor_mod(repeat)
-    == (led - (led - first).floor_mod(repeat) + (found - first).floor_mod(repeat)).floor_mod(repeat)
 }
