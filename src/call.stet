@@ -88,7 +88,12 @@ fn has_pins(spots: [Spot], pins: [Spot?]) -> Bool {
   true
 }
 
-pub fn Call.best(self) -> Offer { @offers[@offers.size - 1] }
+pub fn Call.best(self) -> Offer {
+  claim @offers.has(result)
+    and every offer in @offers { result.layout.length <= offer.layout.length }
+
+  @offers[@offers.size - 1]
+}
 
 pub fn Call.offer(self, number: Int) -> Offer fails Refusal {
   claim succeeds == @offers.any(offer => offer.number == number)
@@ -132,6 +137,7 @@ pub fn Call.search_a_slice(self) -> Slice {
 pub fn Call.advance(edit self, slice: Slice) -> Bool {
   claim identical(@plan, old @plan) and @continues(old self)
   claim if result { comes_after(@best(), (old self).best()) } else { @offers == old @offers }
+  claim if slice.found is some(found) { result and @best().layout == found } else { not result }
 
   @search = slice.search
   layout = slice.found else return false
@@ -161,9 +167,7 @@ pub fn Call.pin(edit self, pins: [Pin]) fails Refusal {
   claim adds_only(@plan, old @plan, pins)
 
   // A layout that agrees with the pins isn't lost.
-  claim every offer in old @offers {
-    if keeps_pins(offer.layout.spots, @plan.pins) { @offers.has(offer) }
-  }
+  claim @keeps_offers_of(old self)
 
   pinned = Frozen.of(with_pins(@plan.value, pins))
   @offers.retain(offer => has_pins(offer.layout.spots, pinned.pins))
@@ -174,6 +178,12 @@ pub fn Call.pin(edit self, pins: [Pin]) fails Refusal {
 
   @plan = pinned
   @search = Frozen.of(@search.restarted(pinned, @offers[@offers.size - 1].layout.spots))
+}
+
+pub spec fn Call.keeps_offers_of(self, before: Call) -> Bool {
+  every offer in before.offers {
+    if keeps_pins(offer.layout.spots, @plan.pins) { @offers.has(offer) }
+  }
 }
 
 pub spec fn holds(plan: Plan, pin: Pin) -> Bool {

@@ -33,13 +33,15 @@ spec fn pins_asked(pins: Pins) -> [Pin] {
   pins.pieces.map(piece => Pin { label: piece.label(), spot: piece.spot() })
 }
 
-// The call has each of the pins, and no others that it didn't have before.
+// The call has each of the pins, and no others that it didn't have before. It still offers each
+// layout that agrees with them.
 spec fn Session.has_pinned(self, before: Session, pins: Pins) -> Bool {
   earlier = before.calls.get(pins.call) else return false
   pinned = @calls.get(pins.call) else return false
   asked = pins_asked(pins)
   (every pin in asked { call.holds(pinned.plan, pin) })
     and call.adds_only(pinned.plan, earlier.plan, asked)
+    and pinned.keeps_offers_of(earlier)
 }
 
 spec fn Session.has_plans_of(self, before: Session) -> Bool {
