@@ -20,6 +20,8 @@ SPEC.md is a brief, so these were decided here. The owner may want them otherwis
 6. A piece that I pinned never moves.
 7. Until I pin something, each layout is shorter than the last, and the one that I accept is the one
    that I get.
+8. If I'm told `shortest_possible`, no layout with my pins is shorter.
+9. A mix or a pin that's well formed and within the limits is only refused if it has no layout.
 
 ## Other rules
 - A misspelled or unknown field is refused, so that a slip such as `piar` can't lose a piece.

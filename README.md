@@ -92,19 +92,33 @@ list of pins wakes a search that ran out of patience.
 ## How it works
 src/first_fit.stet makes a first layout. src/search.stet then squeezes the best one onto less cloth,
 and slides the pieces apart again. Those only propose. src/layout.stet decides whether a layout may
-be offered, and src/call.stet holds the offers and the pins.
+be offered, and src/call.stet holds the offers and the pins. src/bounds.stet and
+src/proofs/plaid.stet prove what every layout has to take.
 
 On four cores, four mixes of shirts or trousers, of 33 to 495 pieces, went from using 69 to 74% of
 the cloth to 84 to 87% in 20 seconds. Shirts on plaid went from 63 to 69% to 80 to 83%.
 
 ## What's proved, and what's tested
+The proofs start at a request that has been read from its JSON, and end at the events that
+src/session.stet returns. They're about requests that get an answer: a panic drops the connection.
+
 **Proved:**
-- A mix's list of pieces has each required piece and hand exactly once, and nothing else. Each has
-  the shape that was drawn, and no turn that wasn't permitted. Every garment has all of its seams.
+- A call has the cloth that its `nest` asked for, each required piece and hand exactly once, and
+  nothing else, for as long as it's open. Each piece has the shape that was drawn and just the turns
+  that were permitted, and each garment has just its size's seams.
 - Laying a piece never stretches it, and flips it over only if it's a right one.
-- A pin is never changed or lost, and a layout that agrees with the pins isn't withdrawn by them.
-- The pieces and length in a layout's message are those that were checked.
-- A request changes only the call that it names, and a refused one changes nothing.
+- A call has just the pins that it was asked for and didn't refuse. No later request or slice of the
+  search changes or loses one, and a layout that agrees with the pins isn't withdrawn by them.
+- A `layout` event has the pieces and the length that were checked, of the shortest layout that its
+  own call has on offer. A layout on offer can always be accepted, and `accepted` shows that layout.
+  While a call is open, its numbers never come to mean other layouts.
+- `shortest_possible` is true: no layout that follows the rules and keeps the pins is shorter. The
+  rules are those of the check below, so the two pieces at a seam are turned alike.
+- Pins on an open call are only refused if no layout has them all, or if one passes the limit on `x`.
+- A mix whose pieces could be listed is only refused if it has no layout, its name is in use, or
+  there's no room for another call. That a well-formed mix can be listed is only tested.
+- A request changes only the call that it names, and a refused one changes nothing. The search never
+  ends a call.
 
 **Checked on every layout,** by a check that's proved not to miss a fault or be skipped: each piece
 has one spot and a permitted turn, none overlaps another or leaves the cloth or the stated length,
@@ -112,7 +126,12 @@ seams match, pinned pieces are at their pins, and it's shorter than the call's o
 search itself isn't proved. If it ever failed the check, the connection would be dropped and the
 layout never sent.
 
-**Only tested:** that the search's layouts pass the check and save cloth; that a mix or a pin is
-refused only if it has no layout or passes a limit; that `shortest_possible` is true; that each call
-is sent its own layouts, and the one that it accepts; and the JSON, the limits and the connections.
-Generated sessions are judged by a plain model that shares no geometry with the server.
+**Only tested:**
+- That the first layout and the search's layouts pass the check, and that a mix or a pin with no
+  layout is refused before it gets that far. Generated sessions, whose seams form chains and rings,
+  are judged by a plain model that shares no geometry with the server (src/model.tests).
+- That the stated length is no more than the pieces take, and that the search rests when it should.
+- That the search saves cloth, on skirts on plain cloth, and on shirts on four plaids, with and
+  without pins.
+- The JSON and its defaults, the limits, and the connections: that each keeps its session and sends
+  its events in order, its timeouts, and a shutdown.
