@@ -204,6 +204,15 @@ test "a mistaken request is refused, and the connection stays open" with scenari
   })
 }
 
+test "a mistake in `op` or `call` doesn't cost the cutter their open calls" with scenarios {
+  with_server(() => {
+    _ = send("ann", [cuffs("a", 1)])
+    mistake = each(`{"op":null,"call":"a"}`, `{"op":"cancel","call":"a","call":"a"}`)
+    expect send("ann", [mistake])[0].starts_with(`{"event":"refused","call":"a",`)
+    expect send("ann", [accept("a", 1)])[0].contains("accepted")
+  })
+}
+
 test "a line of some other protocol closes the connection" with scenarios {
   with_server(() => {
     reply = write_bytes("ann", "{each("HELO", "", "[]", `{"call":"a"}`)}\n{cuffs("a", 1)}\n", 1s)
