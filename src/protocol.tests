@@ -1,3 +1,5 @@
+import random
+
 const sample = `{"op":"nest","call":"a","patience":5,`
   + `"cloth":{"width":9,"plaid":{"along":2,"across":3}},`
   + `"sizes":[{"name":"S","count":1,"pieces":[{"name":"tab","rows":["#"],"turns":[0]}]}]}`
@@ -39,4 +41,37 @@ test "a name has 1 to 64 bytes" {
   (field, was) = each(("call", `"a"`), ("name", `"S"`), ("name", `"tab"`))
   (name, fits) = each(("", false), ("é".repeat(32), true), ("é".repeat(32) + "s", false))
   expect is_read(field, was, `"` + name + `"`) == fits
+}
+
+// Values of every kind that JSON has, and some that strict readers object to.
+fn odd_value(edit rng: random.Rng) -> Text {
+  values: List<Text> = [
+    `"nest"`,
+    `"cancel"`,
+    `"a"`,
+    `""`,
+    `"\ud800"`,
+    `"\u0000"`,
+    "null",
+    "true",
+    "7",
+    "1e999",
+    "[]",
+    `{"op":1,"op":2}`,
+    "[".repeat(200) + "]".repeat(200),
+  ]
+  values[rng.below(values.size)]
+}
+
+fn is_foreign(line: Str) -> Bool {
+  _ = parse_request(line) catch bad { return bad is :foreign }
+  false
+}
+
+test "a JSON object closes the connection just when it has no `op`" (seed: u32) {
+  var rng = random.new(seed)
+  fields: List<Text> = ["op", "call", "layout", "sizes", "", `\ud800`]
+  names = List.filled_by(rng.below(5), _ => fields[rng.below(fields.size)])
+  line = "\{" + names.map(name => `"` + name + `":` + odd_value(edit rng)).join(",") + "}"
+  expect is_foreign(line) == not names.has("op")
 }
