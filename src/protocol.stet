@@ -88,12 +88,21 @@ pub fn Event.line(self) -> Text { "{json.encode(self)}\n" }
 // Why a line isn't a request: it's a mistaken one, or the client speaks some other protocol.
 pub type BadLine = mistaken(Refused) | foreign
 
-data Envelope is Json { op: Text, call: json.RawJson? }
+// What can be told of a request, however mistaken the rest of it is.
+data Envelope { call: Name? }
+
+// Returns none unless the line is a JSON object with an `op`. It decodes nothing deeper.
+fn read_envelope(line: [u8]) -> Envelope? {
+  options = json.Options { allow_duplicates: true, max_depth: 1, keep_deeper_raw: true }
+  object = json.parse_with(line, options) catch _ { return none }
+  if object.root().get("op") is none { return none }
+  call = if object.at("call").as_text() is some(name) { Name.of(name) } else { none }
+  Envelope { call }
+}
 
 pub fn parse_request(line: [u8]) -> Request fails BadLine {
   json.decode_strict<Request>(line) catch error {
-    envelope = json.decode<Envelope>(line) catch _ { fail BadLine.foreign }
-    call = if envelope.call is some(raw) { json.try_decode<Name>(raw.text()) } else { none }
-    fail BadLine.mistaken(Refused { call, reason: "{error}" })
+    envelope = read_envelope(line) else fail BadLine.foreign
+    fail BadLine.mistaken(Refused { call: envelope.call, reason: "{error}" })
   }
 }
