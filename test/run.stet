@@ -1,75 +1,7 @@
-// Runs the built server over real sockets, with the largest requests and with many cutters. Its
-// path is in PROGRAM, and a free port is in PORT.
-import exec
-import json { Json }
-import net
-import settings
+// Runs the built server with the largest requests, and with many cutters.
 import tasks
-import unix
 import server/listener { Connection }
-
-const max_line_size = 4 << 20
-
-// The fields that these checks look at, of any event.
-data Event is Json {
-  event: Text,
-  call: Text = "",
-  layout: Int = 0,
-  length: Int = 0,
-  area: Int = 0,
-  pieces: json.RawJson?,
-}
-
-fn next_event(edit server: Connection) -> Event { json.decode<Event>(server.read_line(1 << 20)) }
-
-fn wait_for(edit server: Connection, kind: Str) -> Event {
-  loop {
-    event = next_event(edit server)
-    if event.event == kind { return event }
-    if event.event is "refused" | "bye" { panic("got {event.event} in place of {kind}") }
-  }
-}
-
-fn connect(port: net.Port, talk: fn(edit Connection) fails listener.EndReason | json.Error) {
-  socket = net.connect("127.0.0.1", port)
-  var server = listener.wrap_outgoing(socket.id(), 120s)
-  talk(edit server)
-}
-
-// A piece that narrows from `width` cells at one end to `end_width` at the other.
-fn taper(name: Str, length: Int, width: Int, end_width: Int) -> Text {
-  rows = List.filled_by(width, y => {
-    cells = if y < end_width { length } else { (length * (width - y)).ceil_div(width - end_width) }
-    "#".repeat(cells).pad_end(length, '.')
-  })
-
-  json.object()
-    .put("name", name)
-    .put("rows", rows)
-    .put("pair", true)
-    .put("turns", [0, 180])
-    .finish()
-}
-
-fn nest(call: Str, cloth: Str, count: Int, pieces: [Text], seams: [Text] = []) -> Text {
-  `{"op":"nest","call":"`
-    + call
-    + `","cloth":`
-    + cloth
-    + `,"sizes":[{"name":"S","count":`
-    + "{count}"
-    + `,"pieces":[`
-    + pieces.join(",")
-    + `],"seams":[`
-    + seams.join(",")
-    + "]}]}"
-}
-
-fn accept(edit server: Connection, offer: Event) {
-  server.send(`{"op":"accept","call":"` + offer.call + `","layout":` + "{offer.layout}}\n")
-  accepted = wait_for(edit server, "accepted")
-  if accepted.pieces?.text() != offer.pieces?.text() { panic("another layout was accepted") }
-}
+import ./cutter { accept, connect, max_line_size, nest, next_event, taper, wait_for, with_server }
 
 // The longest line, with 500 of the largest pieces on the widest cloth, and 4,000 seams.
 fn check_largest(edit server: Connection) {
@@ -120,20 +52,9 @@ fn check_all_calls_advance(edit server: Connection) {
 }
 
 fn main() {
-  program = Env.get("PROGRAM") else panic("PROGRAM isn't set")
-  port = settings.port("PORT") else panic("PORT isn't set")
-  command = exec.any_program(program, ["--listen", "127.0.0.1:{port}"])
-  :started(process) = exec.start(command, exec.Start { output: :pipe, error: :inherit })
-    else panic("the server didn't start")
-  if Exec.stream(process, :output)?.next() is none { panic("the server didn't start") }
-
-  connect(port, (edit server) => check_largest(edit server))
-  connect(port, (edit server) => check_savings(edit server))
-  tasks.each_index(4, _ => connect(port, (edit server) => check_all_calls_advance(edit server)))
-
-  // On Windows, :term is a kill.
-  stopped = exec.stop(process, :term, 10s)
-  if stopped is not :exited(0) and Process.system() is not :windows {
-    panic("the server didn't stop cleanly")
-  }
+  with_server([], port => {
+    connect(port, (edit server) => check_largest(edit server))
+    connect(port, (edit server) => check_savings(edit server))
+    tasks.each_index(4, _ => connect(port, (edit server) => check_all_calls_advance(edit server)))
+  })
 }
