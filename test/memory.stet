@@ -3,9 +3,10 @@
 import exec
 import json
 import net
+import random
 import tasks
 import server/listener { Connection }
-import ./cutter { Event, accept, nest, next_event, taper, wait_for, with_server }
+import ./cutter { Event, accept, max_line_size, nest, next_event, taper, wait_for, with_server }
 
 // With this much memory, the server takes this many connections.
 const memory = "1G"
@@ -23,57 +24,130 @@ fn pairs(call: Str, row: Str, rows: Int) -> Text {
       .finish()
   })
 
-  nest(call, `{"width":1024},"patience":0`, 1, pieces) + "\n"
+  nest(call, `{"width":1024},"patience":0`, 1, pieces)
 }
 
-// This line is nearly the longest, and its call keeps about 40 MB.
-fn combs(call: Str) -> Text { pairs(call, "#.".repeat(15) + "#", 490) }
+// With 490 rows, the line is nearly the longest, and its call keeps about 40 MB.
+fn combs(call: Str, rows: Int) -> Text { pairs(call, "#.".repeat(15) + "#", rows) }
 
-// Reads the reply to a `nest`, and returns whether the call was opened.
-fn is_started(edit server: Connection) -> Bool {
-  loop {
-    match next_event(edit server).event {
-      "started" => return true
-      "refused" => return false
-      "bye" => panic("a cutter was disconnected")
-      else => {}
+// The ways to make the server use memory.
+type Load =
+  | large_mix
+  | medium_mixes
+  | slivers
+  | bad_drawing
+  | repeated_turns
+  | many_fields
+  | long_pin
+  | searches
+
+fn Load.requests(self) -> List<Text> {
+  cloth = `{"width":150}`
+  match self {
+    :large_mix => [combs("rush", 490)]
+    :medium_mixes => List.filled_by(3, i => combs("rush {i}", 120))
+
+    // These take the most memory for each byte of the line, and the last two only while it's read.
+    :slivers => [pairs("rush", "#", 1024)]
+    :bad_drawing => [nest("rush", cloth, 1, [`{"name":"a","rows":[` + items(`"#"`) + "]}"])]
+    :repeated_turns => [
+      nest("rush", cloth, 1, [`{"name":"a","rows":["#"],"turns":[` + items("0") + "]}"]),
+    ]
+
+    :many_fields => [`{"op":"cancel","call":"rush",` + items(`"":0`) + "}"]
+    :long_pin => {
+      pin = `{"size":"S","garment":1,"piece":"cuff","hand":"left","x":0,"y":0,"turn":0}`
+      [`{"op":"pin","call":"small","pieces":[` + items(pin) + "]}"]
     }
+
+    // These lines are short, and their calls only grow once they've all been opened.
+    :searches => List.filled_by(12, i => nest("rush {i}", cloth, 250, [taper("a", 60, 40, 18)]))
   }
 }
 
-fn open_small_call(edit server: Connection) -> Event {
+// Repeats the item until it nearly fills a line.
+fn items(item: Str) -> Text {
+  List.filled((max_line_size - 200) / (item.size + 1), item).join(",")
+}
+
+// One connection, the layout of the small call that it opened first, and its other open calls.
+type Cutter { server: Connection, offer: Event, calls: List<Text> = [] }
+
+fn Cutter.new(take server: Connection) -> Cutter {
   server.send(nest("small", `{"width":2}`, 1, [taper("cuff", 2, 1, 1)]) + "\n")
-  wait_for(edit server, "layout")
+  offer = wait_for(edit server, "layout")
+  Cutter { server, offer }
 }
 
-fn cancel(edit server: Connection, call: Str) {
-  server.send(`{"op":"cancel","call":"` + call + "\"}\n")
-  _ = wait_for(edit server, "canceled")
+// Sends all of the requests, and then reads their replies. The small call's pins may not be
+// refused.
+fn Cutter.ask(edit self, requests: [Text]) {
+  @server.send(requests.map(request => "{request}\n").join(""))
+  var replies = 0
+  while replies < requests.size {
+    event = next_event(edit @server)
+    match event.event {
+      "layout" | "resting" => continue
+      "started" => @calls.push(event.call)
+      "pinned" => {}
+      "refused" if event.call != "small" => {}
+      else => panic("a cutter got {event.event}")
+    }
+
+    replies += 1
+  }
 }
 
-// Opens calls until one is refused, and then makes room for just one more.
-fn nearly_fill(edit server: Connection) {
+// Cancels the latest calls, until this many are left.
+fn Cutter.keep(edit self, count: Int) {
+  while @calls.size > count and @calls.pop() is some(call) {
+    @server.send(`{"op":"cancel","call":"` + call + "\"}\n")
+    _ = wait_for(edit @server, "canceled")
+  }
+}
+
+// Opens calls of this size until one is refused, and returns how many it opened.
+fn Cutter.fill(edit self, rows: Int) -> Int {
   for call in 0..15 {
-    server.send(combs("{call}"))
-    if not is_started(edit server) { break }
+    @ask([combs("{call}", rows)])
+    if @calls.size == call { break }
   }
 
-  cancel(edit server, "0")
+  @calls.size
+}
+
+// All of the cutters send their loads at once, and then cancel the calls that were opened.
+fn rush(edit cutters: [Cutter], loads: [Load]) {
+  counts = cutters.map(each => each.calls.size)
+  requests = loads.map(load => load.requests())
+  tasks.each(edit cutters, (i, each) => each.ask(requests[i]))
+  tasks.each(edit cutters, (i, each) => each.keep(counts[i]))
+}
+
+fn check_rushes(edit cutters: [Cutter]) {
+  var rng = random.new(1)
+  for load in Load.all { rush(edit cutters, List.filled(cutters.size, load)) }
+  for _ in 0..3 {
+    rush(edit cutters, cutters.map(_ => Load.all[rng.below(Load.all.size)]))
+  }
 }
 
 fn main() {
   with_server([exec.EnvVar { name: "STET_MEMORY", value: memory }], port => {
     sockets = List.filled_by(cutter_count, _ => net.connect("127.0.0.1", port))
-    var cutters = sockets.map(socket => listener.wrap_outgoing(socket.id(), 120s))
-    var offers = List<Event>()
-    for edit server in cutters { offers.push(open_small_call(edit server)) }
-    nearly_fill(edit cutters[0])
+    var cutters = sockets.map(socket => Cutter(listener.wrap_outgoing(socket.id(), 120s)))
+    large_calls = cutters[0].fill(490)
+    if large_calls < 8 { panic("calls were refused with most of the memory free") }
 
-    line = combs("rush")
-    tasks.each(edit cutters, (i, server) => {
-      server.send(line)
-      _ = is_started(edit server)
-      accept(edit server, offers[i])
-    })
+    // First there's no room at all, and then there's room for just one of the largest calls.
+    _ = cutters[1].fill(120)
+    check_rushes(edit cutters)
+    cutters[1].keep(0)
+    cutters[0].keep(large_calls - 1)
+    check_rushes(edit cutters)
+
+    cutters[0].keep(0)
+    if cutters[0].fill(490) < large_calls - 1 { panic("calls that have ended still take room") }
+    for edit each in cutters { accept(edit each.server, each.offer) }
   })
 }
