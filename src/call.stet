@@ -118,6 +118,13 @@ fn is_out_of_patience(search: Search, patience: Patience?) -> Bool {
   patience is some(moves) and search.idle_moves >= moves
 }
 
+// About the most that searching adds to a call: two copies of a weight for each pair of pieces, a
+// full list of offers, and the row of cloth that the check looks at.
+pub fn Call.memory_to_search(self) -> Size {
+  pieces = @plan.piece_count()
+  2 * 4 * pieces * pieces + 24 * max_offers * pieces + @best().layout.length
+}
+
 // How far one slice has got the search, and the shorter layout that it found, if any. It holds no
 // more than that, so a task that searches has no way to change the call's pieces or its pins.
 pub type Slice { search: Frozen<Search>, found: Frozen<Layout>? }

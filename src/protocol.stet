@@ -89,20 +89,30 @@ pub fn Event.line(self) -> Text { "{json.encode(self)}\n" }
 pub type BadLine = mistaken(Refused) | foreign
 
 // What can be told of a request, however mistaken the rest of it is.
-data Envelope { call: Name? }
+pub data Envelope { call: Name?, is_nest: Bool }
 
-// Returns none unless the line is a JSON object with an `op`. It decodes nothing deeper.
-fn read_envelope(line: [u8]) -> Envelope? {
-  options = json.Options { allow_duplicates: true, max_depth: 1, keep_deeper_raw: true }
-  object = json.parse_with(line, options) catch _ { return none }
-  if object.root().get("op") is none { return none }
-  call = if object.at("call").as_text() is some(name) { Name.of(name) } else { none }
-  Envelope { call }
+// Fails unless the line is a JSON object with an `op`. It looks at one field at a time, so it takes
+// little memory, whatever the line holds.
+pub fn read_envelope(line: [u8]) -> Envelope fails BadLine {
+  object = json.decode<json.RawJson>(line) catch _ { fail BadLine.foreign }
+  if not object.text().starts_with("\{") { fail BadLine.foreign }
+
+  var fields = json.Parts.of(object.text()), has_op = false
+  var envelope = Envelope { call: none, is_nest: false }
+  while fields.next_member() is some((name, value)) {
+    if name == "call" { envelope.call = json.try_decode<Name>(value) }
+    if name == "op" {
+      has_op = true
+      if json.try_decode<Text>(value) == "nest" { envelope.is_nest = true }
+    }
+  }
+
+  if not has_op { fail BadLine.foreign }
+  envelope
 }
 
 pub fn parse_request(line: [u8]) -> Request fails BadLine {
   json.decode_strict<Request>(line) catch error {
-    envelope = read_envelope(line) else fail BadLine.foreign
-    fail BadLine.mistaken(Refused { call: envelope.call, reason: "{error}" })
+    fail BadLine.mistaken(Refused { call: read_envelope(line).call, reason: "{error}" })
   }
 }

@@ -72,6 +72,6 @@ test "a JSON object closes the connection just when it has no `op`" (seed: u32) 
   var rng = random.new(seed)
   fields: List<Text> = ["op", "call", "layout", "sizes", "", `\ud800`]
   names = List.filled_by(rng.below(5), _ => fields[rng.below(fields.size)])
-  line = "\{" + names.map(name => `"` + name + `":` + odd_value(edit rng)).join(",") + "}"
+  line = " \{ " + names.map(name => `"` + name + `":` + odd_value(edit rng)).join(" , ") + " } "
   expect is_foreign(line) == not names.has("op")
 }

@@ -82,8 +82,11 @@ pub fn Session.new() -> Session { Session {} }
 
 pub fn Session.has_calls(self) -> Bool { not @calls.is_empty() }
 
-// `has_memory` says whether the server can afford another call.
-pub fn Session.answer(edit self, request: Request, has_memory: Bool) -> List<Event> {
+pub fn Session.memory_to_search(self) -> Size {
+  @calls.values().sum(call => call.memory_to_search())
+}
+
+pub fn Session.answer(edit self, request: Request) -> List<Event> {
   // A request touches only the call that it names, and one that's refused changes nothing.
   claim every other: Name {
     if other != request.call() { identical(@calls.get(other), (old @calls).get(other)) }
@@ -93,7 +96,7 @@ pub fn Session.answer(edit self, request: Request, has_memory: Bool) -> List<Eve
 
   // A mix or a pin that's well formed and within the limits is only refused if it has no layout.
   claim if request is :nest(nest) and result is [:refused(_)] {
-    if has_memory and @calls.size < max_calls and not @calls.has(nest.call) {
+    if @calls.size < max_calls and not @calls.has(nest.call) {
       if Order(nest.cloth, nest.sizes) returns order { bounds.has_no_layout(order) }
     }
   }
@@ -125,7 +128,7 @@ pub fn Session.answer(edit self, request: Request, has_memory: Bool) -> List<Eve
   }
 
   match request {
-    :nest(nest) => @open(nest, has_memory)
+    :nest(nest) => @open(nest)
     :pin(pins) => @pin(pins)
     :accept(accept) => @accept(accept)
     :cancel(named) => @cancel(named)
@@ -134,14 +137,10 @@ pub fn Session.answer(edit self, request: Request, has_memory: Bool) -> List<Eve
   }
 }
 
-fn Session.open(edit self, nest: Nest, has_memory: Bool) -> List<Event> fails Refusal {
+fn Session.open(edit self, nest: Nest) -> List<Event> fails Refusal {
   if @calls.has(nest.call) { fail Refusal { reason: "that call is already open" } }
   if @calls.size >= max_calls {
     fail Refusal { reason: "a connection has at most {max_calls} open calls" }
-  }
-
-  if not has_memory {
-    fail Refusal { reason: "the server is short of memory, so try later" }
   }
 
   call = Frozen.of(Call(Order(nest.cloth, nest.sizes), nest.patience))

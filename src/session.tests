@@ -10,7 +10,7 @@ import ./samples { piece, random_cloth, random_mark, random_piece, random_size }
 data Trial { nest: Nest, pins: List<Placement> = [], markers: List<Marker> = [] }
 
 fn Session.ask(edit self, request: Request) -> List<Event> {
-  @answer(protocol.parse_request(json.encode(request)), has_memory: true)
+  @answer(protocol.parse_request(json.encode(request)))
 }
 
 fn open_trial(edit session: Session, edit rng: random.Rng, call: Str) -> Trial {
@@ -61,15 +61,6 @@ test "every layout follows the spec, whatever the cutter pins" (seed: u32) {
       expect events == [Event.accepted(wanted)]
     }
   }
-}
-
-test "a server that's short of memory opens no call, but lets one be finished" {
-  var rng = random.new(1), session = Session()
-  nest = Nest { ..open_trial(edit session, edit rng, "a").nest, call: "b" }
-  expect session.answer(:nest(nest), has_memory: false)
-    == [Event.refused(Refused { call: "b", reason: "the server is short of memory, so try later" })]
-  expect session.answer(:accept(Accept { call: "a", layout: 1 }), has_memory: false)
-    is [:accepted(_)]
 }
 
 // Searches until the session's one call rests. `events` are those that it has sent so far. Returns

@@ -2,15 +2,19 @@
 import cores
 import net
 import tasks
-import server/config
 import server/listener
-import ./protocol { BadLine, Bye, Event }
+import ./memory
+import ./protocol { BadLine, Bye, Envelope, Event, Refused }
 import ./session { Session, max_calls }
 
 const max_line_size = 4 << 20
 
-// About the most that a call takes, with the longest line and the most wasteful shapes.
-const memory_per_call = 48 << 20
+// About the most that it takes to read the longest line and answer it, unless it opens a call. Such
+// a request is never refused for want of memory, so this much is kept free for every connection.
+const memory_per_line = 24 << 20
+
+// About the most that it takes to open a call and search, with the most wasteful shapes.
+fn memory_to_open(line: [u8]) -> Size { (8 << 20) + 32 * line.size }
 
 // How long a connection may be silent while it has no open call.
 const idle_timeout = 10m
@@ -28,7 +32,8 @@ pub const options: listener.Options = listener.Options {
 }
 
 pub fn handle_connection(edit connection: listener.Connection) {
-  var session = Session()
+  // `room_to_search` is only held, so that other cutters' calls aren't given the same memory.
+  var session = Session(), room_to_search = memory.set_aside(0)
   loop {
     // A cutter may think for as long as they like. TCP keepalive drops one who has gone.
     connection.idle_timeout = if session.has_calls() { forever } else { idle_timeout }
@@ -45,6 +50,8 @@ pub fn handle_connection(edit connection: listener.Connection) {
       }
     }
 
+    room_to_search = memory.set_aside(session.memory_to_search())
+
     // A cutter may send all of their calls before reading anything.
     lines = events.map(event => event.line()).join("")
     connection.send_while_reading(lines, max_calls * max_line_size)
@@ -57,15 +64,28 @@ fn has_input(edit connection: listener.Connection) -> Bool {
 
 // A large request takes a while, so a helper thread answers it, and other cutters don't wait.
 fn answer(edit session: Session, line: [u8]) -> List<Event> {
-  has_memory = config.has_memory_for_growth(memory_per_call)
+  // The room stays set aside until this returns. By then, a new call's memory is in use.
+  spare = options.effective_max_connections() * memory_per_line
+  room = memory.set_aside_if_free(memory_to_open(line), spare)
+  has_memory = room is not none
   (changed, events) = cores.compute(() => {
     var draft = copy session
-    replies = draft.answer(protocol.parse_request(line), has_memory)
+    replies = answer_line(edit draft, line, has_memory)
     (draft, replies)
   }) else fail listener.EndReason.draining
 
   session = changed
   events
+}
+
+// Merely decoding a mix can take many times its line's size, so it's refused before that.
+fn answer_line(edit session: Session, line: [u8], has_memory: Bool) -> List<Event> {
+  if not has_memory and protocol.read_envelope(line) is Envelope { call, is_nest: true } {
+    reason = "the server is short of memory, so try later"
+    return [:refused(Refused { call, reason })]
+  }
+
+  session.answer(protocol.parse_request(line))
 }
 
 fn bye(reason: Str) -> Text { Event.bye(Bye { reason }).line() }

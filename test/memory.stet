@@ -116,20 +116,29 @@ fn Cutter.fill(edit self, rows: Int) -> Int {
   @calls.size
 }
 
-// All of the cutters send their loads at once, and then cancel the calls that were opened.
-fn rush(edit cutters: [Cutter], loads: [Load]) {
+// All of the cutters send their loads at once. Returns how many calls that opened, and cancels
+// them.
+fn rush(edit cutters: [Cutter], loads: [Load]) -> Int {
   counts = cutters.map(each => each.calls.size)
   requests = loads.map(load => load.requests())
   tasks.each(edit cutters, (i, each) => each.ask(requests[i]))
+  opened = cutters.sum(each => each.calls.size) - counts.sum()
   tasks.each(edit cutters, (i, each) => each.keep(counts[i]))
+  opened
 }
 
-fn check_rushes(edit cutters: [Cutter]) {
-  var rng = random.new(1)
-  for load in Load.all { rush(edit cutters, List.filled(cutters.size, load)) }
-  for _ in 0..3 {
-    rush(edit cutters, cutters.map(_ => Load.all[rng.below(Load.all.size)]))
+// Tries each load from all of the cutters, and then mixtures. Returns the calls that each opened.
+fn check_rushes(edit cutters: [Cutter]) -> Map<Load, Int> {
+  var rng = random.new(1), opened = Map<Load, Int>()
+  for load in Load.all {
+    opened[load] = rush(edit cutters, List.filled(cutters.size, load))
   }
+
+  for _ in 0..3 {
+    _ = rush(edit cutters, cutters.map(_ => Load.all[rng.below(Load.all.size)]))
+  }
+
+  opened
 }
 
 fn main() {
@@ -139,15 +148,17 @@ fn main() {
     large_calls = cutters[0].fill(490)
     if large_calls < 8 { panic("calls were refused with most of the memory free") }
 
-    // First there's no room at all, and then there's room for just one of the largest calls.
+    // Now there's under 40 MB of room, and each of those searches may grow to 5 MB.
     _ = cutters[1].fill(120)
-    check_rushes(edit cutters)
+    if check_rushes(edit cutters)[:searches] > 8 { panic("no room was kept for searches to grow") }
+
+    // Now there's room for just one of the largest calls.
     cutters[1].keep(0)
     cutters[0].keep(large_calls - 1)
-    check_rushes(edit cutters)
+    if check_rushes(edit cutters)[:large_mix] != 1 { panic("the last room didn't go to one call") }
 
     cutters[0].keep(0)
-    if cutters[0].fill(490) < large_calls - 1 { panic("calls that have ended still take room") }
+    if cutters[0].fill(490) < large_calls { panic("calls that have ended still take room") }
     for edit each in cutters { accept(edit each.server, each.offer) }
   })
 }
