@@ -144,6 +144,7 @@ pub fn Call.search_a_slice(self) -> Slice {
 pub fn Call.advance(edit self, slice: Slice) -> Bool {
   claim identical(@plan, old @plan) and @continues(old self)
   claim if result { comes_after(@best(), (old self).best()) } else { @offers == old @offers }
+  claim @keeps_latest_of(old self)
   claim if slice.found is some(found) { result and @best().layout == found } else { not result }
 
   @search = slice.search
@@ -157,6 +158,12 @@ pub fn Call.advance(edit self, slice: Slice) -> Bool {
   @offers.push(Offer { number: @last_number, layout })
   if @offers.size > max_offers { _ = @offers.remove(0) }
   true
+}
+
+// No layout has been withdrawn, except the oldest when 256 later ones are on offer. That number is
+// the README's, and not the code's own limit.
+pub spec fn Call.keeps_latest_of(self, before: Call) -> Bool {
+  every i, offer in before.offers { @offers.has(offer) or (i == 0 and @offers.size >= 256) }
 }
 
 // Adds pins, and withdraws the layouts that disagree with them. The search goes on from the

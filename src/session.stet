@@ -66,12 +66,13 @@ spec fn sends_layout(events: [Event], name: Name) -> Bool {
   any event in events { event is :layout(marker) and marker.call == name }
 }
 
-// Each call has either sent a shorter layout, or sent none and has the same offers as before.
+// Each call has either sent a shorter layout and kept the latest on offer, or sent none and has the
+// same offers as before.
 spec fn Session.has_streamed(self, before: Session, events: [Event]) -> Bool {
   every name, later in @calls {
     before.calls.get(name) is some(earlier)
       and if sends_layout(events, name) {
-        call.comes_after(later.best(), earlier.best())
+        call.comes_after(later.best(), earlier.best()) and later.keeps_latest_of(earlier)
       } else {
         later.offers == earlier.offers
       }
