@@ -17,6 +17,14 @@ pub type Layout {
     every join in @order.joins { is_matched(plaid, @order.cuts, @spots, join) }
   }
 
+  // The length has no cloth to spare at its end.
+  claim @length == 0 or any i, cut in @order.cuts { reaches(cut, @spots[i], @length - 1) }
+
+// Some cell of the piece is this far along the roll.
+spec fn reaches(cut: Cut, spot: Spot, x: Int) -> Bool {
+  any cell: Cell { cut.drawing.has(cell) and place(cut, spot, cell).0 == x }
+}
+
 spec fn stays_within(cut: Cut, spot: Spot, length: Int, width: Int) -> Bool {
   every cell: Cell {
     (x, y) = place(cut, spot, cell)
