@@ -111,7 +111,9 @@ src/session.stet returns. They're about requests that get an answer: a panic dro
   search changes or loses one, and a layout that agrees with the pins isn't withdrawn by them.
 - A `layout` event has the pieces and the length that were checked, of the shortest layout that its
   own call has on offer. A layout on offer can always be accepted, and `accepted` shows that layout.
-  While a call is open, its numbers never come to mean other layouts.
+  While a call is open, its numbers never come to mean other layouts, and the search leaves the
+  latest 256 on offer.
+- A layout's length has no cloth to spare at its end: some piece reaches its last cell.
 - `shortest_possible` is true: no layout that follows the rules and keeps the pins is shorter. The
   rules are those of the check below, so the two pieces at a seam are turned alike.
 - Pins on an open call are only refused if no layout has them all, or if one passes the limit on `x`.
@@ -130,8 +132,10 @@ layout never sent.
 - That the first layout and the search's layouts pass the check, and that a mix or a pin with no
   layout is refused before it gets that far. Generated sessions, whose seams form chains and rings,
   are judged by a plain model that shares no geometry with the server (src/model.tests).
-- That the stated length is no more than the pieces take, and that the search rests when it should.
+- That the search rests when it should.
 - That the search saves cloth, on skirts on plain cloth, and on shirts on four plaids, with and
   without pins.
 - The JSON and its defaults, the limits, and the connections: that each keeps its session and sends
   its events in order, its timeouts, and a shutdown.
+- That cutters keep their open calls when memory runs short. src/memory.stet sets memory aside by
+  estimates, which test/memory.stet tries with 1 GB.
