@@ -1,12 +1,17 @@
 // What the cutter asks for in one call, and the list of pieces to cut that follows from it.
 import json { Json }
-import ./drawing { Cell, Drawing, Extent, is_drawn }
+import ./drawing { Cell, Drawing, Extent, is_drawn, max_extent }
 
 // The most pieces that one layout may hold.
 pub const max_cuts = 500
 
 // The most pairs of marks that one layout may have to match.
 const max_joins = 4000
+
+// The most marks that one layout may have to put on stripes, and the most stripes that one of them
+// may list in each direction.
+const max_targets = 4000
+const max_listed = 1024
 
 pub type Name = Text where 1 <= it.size <= 64, "must be 1 to 64 bytes"
 
@@ -16,8 +21,11 @@ pub type Turn = Int where it is 0 | 90 | 180 | 270, "must be 0, 90, 180 or 270"
 // A left or a single piece is cut as it was drawn, and a right one is its mirror image.
 pub type Hand = single | left | right
 
-// The plaid repeats after this many cells, along the roll and across it.
-pub data Plaid is Json { along: Extent, across: Extent }
+// The plaid repeats after this many cells, along the roll and across it. Its stripes are counted
+// from the `origin`.
+pub data Plaid is Json { along: Extent, across: Extent, origin: Origin = Origin { x: 0, y: 0 } }
+
+pub data Origin is Json { x: Int, y: Int }
 
 pub data Cloth is Json { width: Extent, plaid: Plaid? = none }
 
@@ -29,6 +37,19 @@ pub data Mark is Json { piece: Name, hand: Hand = :single, x: Int, y: Int }
 // Two marks that are sewn together, and so have to be cut from the same point of the plaid.
 pub data Seam is Json { a: Mark, b: Mark }
 
+// A mark that has to land one of these many cells past the plaid's origin, give or take whole
+// repeats. These are the cloth's directions, and one that's left out is free.
+pub data Stripe is Json {
+  piece: Name,
+  hand: Hand = :single,
+  x: Int,
+  y: Int,
+  along: List<Int>? = none,
+  across: List<Int>? = none,
+}
+
+pub fn Stripe.mark(self) -> Mark { Mark { piece: @piece, hand: @hand, x: @x, y: @y } }
+
 pub type GarmentCount = Int where 0 <= it <= max_cuts
 
 // One size in a mix: the pieces of one garment, and how many garments to make.
@@ -37,6 +58,7 @@ pub data Pattern is Json {
   count: GarmentCount,
   pieces: List<Piece>,
   seams: List<Seam> = [],
+  stripes: List<Stripe> = [],
 }
 
 // Names one piece to cut. A size's garments are numbered from 1.
@@ -56,12 +78,17 @@ pub data Cut { label: Label, drawing: Frozen<Drawing>, turns: List<Turn> }
 pub data Join { a: CutMark, b: CutMark }
 pub data CutMark { cut: Size, cell: Cell }
 
+// A stripe of one garment. All of a size's garments share its lists.
+pub data Target { mark: CutMark, stripe: Frozen<Stripe> }
+
 pub type Order {
   pub readonly cloth: Cloth,
   pub readonly cuts: List<Cut>,
   pub readonly joins: List<Join>,
+  pub readonly targets: List<Target>,
 }
   claim every join in @joins { join.a.cut < @cuts.size and join.b.cut < @cuts.size }
+  claim every target in @targets { target.mark.cut < @cuts.size }
 
 // Why the cutter's request can't be met, in words for the cutter.
 pub data Refusal { reason: Text }
@@ -76,8 +103,13 @@ pub spec fn Order.is_for(self, cloth: Cloth, sizes: [Pattern]) -> Bool {
     and (every cut in @cuts { is_as_asked(cut, sizes) })
     // Every garment has each of its size's seams, and no others.
     and (every size in sizes { has_seams(@cuts, @joins, size) })
-    and every join in @joins {
+    and (every join in @joins {
       any size in sizes { is_seam_of(@cuts, join, size) }
+    })
+    // The same goes for its stripes.
+    and (every size in sizes { has_stripes(@cuts, @targets, size) })
+    and every target in @targets {
+      any size in sizes { is_stripe_of(@cuts, target, size) }
     }
 }
 
@@ -92,6 +124,8 @@ pub fn Order.new(cloth: Cloth, sizes: [Pattern]) -> Order fails Refusal {
   if sizes.sum(size => size.count * size.seams.size) > max_joins {
     fail Refusal { reason: "a mix has at most {max_joins} seams" }
   }
+
+  check_stripes(cloth, sizes)
 
   var cuts = List<Cut>()
   for at, size in sizes {
@@ -115,7 +149,10 @@ pub fn Order.new(cloth: Cloth, sizes: [Pattern]) -> Order fails Refusal {
     joins.append(joins_of(size, cuts))
   }
 
-  Order { cloth, cuts, joins }
+  var targets = List<Target>()
+  for size in sizes { targets.append(targets_of(size, cuts)) }
+
+  Order { cloth, cuts, joins, targets }
 }
 
 spec fn times_listed(cuts: [Cut], label: Label) -> Int { cuts.count(cut => cut.label == label) }
@@ -163,6 +200,39 @@ spec fn is_seam(cuts: [Cut], join: Join, size: Pattern, garment: Int, seam: Seam
   is_mark(cuts, join.a, size, garment, seam.a) and is_mark(cuts, join.b, size, garment, seam.b)
 }
 
+spec fn has_stripes(cuts: [Cut], targets: [Target], size: Pattern) -> Bool {
+  every stripe in size.stripes {
+    every garment in 1..size.count + 1 { has_stripe(cuts, targets, size, garment, stripe) }
+  }
+}
+
+spec fn has_stripe(
+  cuts: [Cut],
+  targets: [Target],
+  size: Pattern,
+  garment: Int,
+  stripe: Stripe,
+) -> Bool {
+  any target in targets { is_stripe(cuts, target, size, garment, stripe) }
+}
+
+spec fn is_stripe_of(cuts: [Cut], target: Target, size: Pattern) -> Bool {
+  any stripe in size.stripes {
+    any garment in 1..size.count + 1 { is_stripe(cuts, target, size, garment, stripe) }
+  }
+}
+
+spec fn is_stripe(
+  cuts: [Cut],
+  target: Target,
+  size: Pattern,
+  garment: Int,
+  stripe: Stripe,
+) -> Bool {
+  mark = Mark { piece: stripe.piece, hand: stripe.hand, x: stripe.x, y: stripe.y }
+  is_mark(cuts, target.mark, size, garment, mark) and target.stripe.value == stripe
+}
+
 spec fn is_mark(cuts: [Cut], found: CutMark, size: Pattern, garment: Int, mark: Mark) -> Bool {
   found.cut < cuts.size
     and cuts[found.cut].label
@@ -208,6 +278,38 @@ fn check_piece_names(size: Pattern) fails Refusal {
       fail Refusal { reason: "two pieces in size {size.name} are named {piece.name}" }
     }
   }
+}
+
+fn check_stripes(cloth: Cloth, sizes: [Pattern]) fails Refusal {
+  // Plain cloth takes any stripe that some plaid has.
+  plaid = cloth.plaid else Plaid { along: max_extent, across: max_extent }
+  if not (0 <= plaid.origin.x < plaid.along and 0 <= plaid.origin.y < plaid.across) {
+    fail Refusal {
+      reason: "the plaid's origin is from (0, 0) to ({plaid.along - 1}, {plaid.across - 1})",
+    }
+  }
+
+  if sizes.sum(size => size.count * size.stripes.size) > max_targets {
+    fail Refusal { reason: "a mix has at most {max_targets} stripes" }
+  }
+
+  for size in sizes {
+    for stripe in size.stripes {
+      advice = stripe.flaw(plaid) else continue
+      fail Refusal { reason: "a stripe on the {stripe.piece} in size {size.name}: {advice}" }
+    }
+  }
+}
+
+fn Stripe.flaw(self, plaid: Plaid) -> Text? {
+  if @along is none and @across is none { return "it needs `along`, `across` or both" }
+  list_flaw("along", @along, plaid.along) else list_flaw("across", @across, plaid.across)
+}
+
+fn list_flaw(direction: Str, listed: List<Int>?, repeat: Extent) -> Text? {
+  numbers = try listed
+  if 1 <= numbers.size <= max_listed and numbers.all(number => 0 <= number < repeat) { return none }
+  "`{direction}` has 1 to {max_listed} numbers, each from 0 to {repeat - 1}"
 }
 
 // Lists this piece for each of the size's garments.
@@ -262,8 +364,8 @@ fn joins_of(size: Pattern, cuts: [Cut]) -> List<Join> fails Refusal {
   for garment in 1..size.count + 1 {
     for seam in size.seams {
       joins.push(Join {
-        a: find_mark(cuts, size, garment, seam.a),
-        b: find_mark(cuts, size, garment, seam.b),
+        a: find_mark(cuts, size, garment, seam.a, "seam"),
+        b: find_mark(cuts, size, garment, seam.b, "seam"),
       })
     }
   }
@@ -271,17 +373,38 @@ fn joins_of(size: Pattern, cuts: [Cut]) -> List<Join> fails Refusal {
   joins
 }
 
-fn find_mark(cuts: [Cut], size: Pattern, garment: Int, mark: Mark) -> CutMark fails Refusal {
+fn targets_of(size: Pattern, cuts: [Cut]) -> List<Target> fails Refusal {
+  claim if succeeds { has_stripes(cuts, result, size) }
+  claim if succeeds {
+    every target in result {
+      is_stripe_of(cuts, target, size) and target.mark.cut < cuts.size
+    }
+  }
+
+  var targets = List<Target>()
+  for each in size.stripes {
+    stripe = Frozen.of(each)
+    for garment in 1..size.count + 1 {
+      targets.push(Target { mark: find_mark(cuts, size, garment, stripe.mark(), "stripe"), stripe })
+    }
+  }
+
+  targets
+}
+
+// `purpose` is what a refusal says that the mark is for.
+fn find_mark(cuts: [Cut], size: Pattern, garment: Int, mark: Mark, purpose: Str) -> CutMark
+    fails Refusal {
   claim if succeeds { is_mark(cuts, result, size, garment, mark) }
 
   label = Label { size: size.name, garment, piece: mark.piece, hand: mark.hand }
   cut = cuts.find_where(each => each.label == label) else fail Refusal {
-    reason: "a seam is marked on a {mark.hand} {mark.piece}, and size {size.name} has none",
+    reason: "a {purpose} is marked on a {mark.hand} {mark.piece}, and size {size.name} has none",
   }
 
   cell = Cell { x: mark.x, y: mark.y }
   if not cuts[cut].drawing.has(cell) {
-    fail Refusal { reason: "a seam's mark at ({mark.x}, {mark.y}) isn't on {label}" }
+    fail Refusal { reason: "a {purpose}'s mark at ({mark.x}, {mark.y}) isn't on {label}" }
   }
 
   CutMark { cut, cell }

@@ -2,8 +2,8 @@ const cloth = Cloth { width: 10 }
 
 fn piece(name: Name, pair: Bool = false) -> Piece { Piece { name, rows: ["#"], pair } }
 
-fn refusal_of(sizes: [Pattern]) -> Text {
-  _ = Order(cloth, sizes) catch refusal { return refusal.reason }
+fn refusal_of(sizes: [Pattern], on: Cloth = cloth) -> Text {
+  _ = Order(on, sizes) catch refusal { return refusal.reason }
   "none"
 }
 
@@ -57,4 +57,73 @@ test "a seam has to be marked on the size's own pieces" {
     == "a seam's mark at (-1, 0) isn't on the back of garment 1 in size S"
   expect refusal_of([Pattern { ..size, seams: List.filled(4001, Seam { a: back, b: back }) }])
     == "a mix has at most 4000 seams"
+}
+
+const plaid = Plaid { along: 4, across: 3 }
+const plaid_cloth = Cloth { width: 10, plaid }
+const on_back = Stripe { piece: "back", x: 0, y: 0, along: [0] }
+
+fn striped(stripes: [Stripe], count: Int = 1) -> Pattern {
+  pieces: List<Piece> = [piece("back"), piece("front", pair: true)]
+  Pattern { name: "S", count, pieces, stripes: copy stripes }
+}
+
+test "each garment gets each of its size's stripes" {
+  on_front = Stripe { ..on_back, piece: "front", hand: :right, across: [2] }
+  order =
+    Order(plaid_cloth, [Pattern { ..striped([]), name: "M" }, striped([on_back, on_front], 2)])
+  expect order.targets.map(target => ("{order.cuts[target.mark.cut].label}", target.stripe.value))
+    == [
+      ("the back of garment 1 in size S", on_back),
+      ("the back of garment 2 in size S", on_back),
+      ("the right front of garment 1 in size S", on_front),
+      ("the right front of garment 2 in size S", on_front),
+    ]
+}
+
+test "a stripe has to be marked on the size's own pieces, even on plain cloth" {
+  on = each(cloth, plaid_cloth)
+  expect refusal_of([striped([Stripe { ..on_back, hand: :left }])], on)
+    == "a stripe is marked on a left back, and size S has none"
+  expect refusal_of([striped([Stripe { ..on_back, x: 1 }])], on)
+    == "a stripe's mark at (1, 0) isn't on the back of garment 1 in size S"
+}
+
+// A size with no garments has its lists checked too.
+fn refusal_of_lists(on: Cloth, along: List<Int>?, across: List<Int>?) -> Text {
+  size = striped([Stripe { ..on_back, along, across }], count: each(0, 1))
+  refusal_of([size, Pattern { ..striped([]), name: "M" }], on)
+    .trim_prefix("a stripe on the back in size S: ")
+}
+
+test refusal_of_lists {
+  plaid_cloth, [3, 0, 3], none            => "none"
+  plaid_cloth, none, List.filled(1024, 2) => "none"
+  cloth, [0, 1023], [1023]                => "none"
+  plaid_cloth, none, none                 => "it needs `along`, `across` or both"
+  cloth, none, none                       => "it needs `along`, `across` or both"
+  plaid_cloth, [0, 4], none               => "`along` has 1 to 1024 numbers, each from 0 to 3"
+  plaid_cloth, [-1], [0]                  => "`along` has 1 to 1024 numbers, each from 0 to 3"
+  plaid_cloth, [0], []                    => "`across` has 1 to 1024 numbers, each from 0 to 2"
+  plaid_cloth, [3], [3]                   => "`across` has 1 to 1024 numbers, each from 0 to 2"
+  plaid_cloth, none, List.filled(1025, 2) => "`across` has 1 to 1024 numbers, each from 0 to 2"
+  cloth, [1024], none                     => "`along` has 1 to 1024 numbers, each from 0 to 1023"
+}
+
+test "a mix has at most 4,000 stripes, over all its garments" {
+  small = striped(List.filled(40, on_back), count: 100)
+  medium = Pattern { ..striped([on_back]), name: "M" }
+  expect refusal_of([small, Pattern { ..medium, count: 0 }]) == "none"
+  expect refusal_of([small, medium]) == "a mix has at most 4000 stripes"
+}
+
+test "the origin is within the plaid's first repeat" {
+  (x, y) = (each(-1..5), each(-1..4))
+  on = Cloth { width: 10, plaid: Plaid { ..plaid, origin: Origin { x, y } } }
+  expect refusal_of([striped([])], on)
+    == if x is 0..=3 and y is 0..=2 {
+      "none"
+    } else {
+      "the plaid's origin is from (0, 0) to (3, 2)"
+    }
 }
