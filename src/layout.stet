@@ -1,6 +1,6 @@
 // The rules of a layout. The search only proposes spots, and the check here decides.
-import ./drawing { Cell }
-import ./order { Cut, Join, Order, Plaid }
+import ./drawing { Cell, Extent }
+import ./order { Cut, CutMark, Join, Order, Plaid, Stripe, Target }
 import ./placing { Spot, covers, length_of, lies_on, on_cloth, place, width_of }
 
 // A spot for each of an order's cuts, in the same order, and the length of cloth that they take.
@@ -15,6 +15,10 @@ pub type Layout {
   claim every x: Int, y: Int { is_cut_once(@order.cuts, @spots, x, y) }
   claim if @order.cloth.plaid is some(plaid) {
     every join in @order.joins { is_matched(plaid, @order.cuts, @spots, join) }
+  }
+
+  claim if @order.cloth.plaid is some(plaid) {
+    every target in @order.targets { is_met(plaid, @order.cuts, @spots, target) }
   }
 
   // The length has no cloth to spare at its end.
@@ -51,7 +55,21 @@ pub spec fn is_matched(plaid: Plaid, cuts: [Cut], spots: [Spot], join: Join) -> 
     and spots[join.a.cut].turn == spots[join.b.cut].turn
 }
 
-pub type Fault = wrong_count | wrong_turn | off_cloth | overlap | plaid_mismatch
+// In each direction, the mark is on a stripe that was listed for it.
+pub spec fn is_met(plaid: Plaid, cuts: [Cut], spots: [Spot], target: Target) -> Bool {
+  if target.mark.cut >= min(cuts.size, spots.size) { return false }
+  (x, y) = place(cuts[target.mark.cut], spots[target.mark.cut], target.mark.cell)
+  is_listed(target.stripe.along, x - plaid.origin.x, plaid.along)
+    and is_listed(target.stripe.across, y - plaid.origin.y, plaid.across)
+}
+
+// So many cells past the origin is one of the numbers, give or take whole repeats.
+pub spec fn is_listed(listed: List<Int>?, cells: Int, repeat: Int) -> Bool {
+  numbers = listed else return true
+  repeat > 0 and any number in numbers { (cells - number) % repeat == 0 }
+}
+
+pub type Fault = wrong_count | wrong_turn | off_cloth | overlap | plaid_mismatch | off_stripe
 
 pub fn Layout.check(order: Frozen<Order>, spots: [Spot]) -> Layout fails Fault {
   claim if succeeds { result.order == order and result.spots == spots }
@@ -74,6 +92,13 @@ pub fn Layout.check(order: Frozen<Order>, spots: [Spot]) -> Layout fails Fault {
     if not order.joins.all(join => matches(plaid, order.cuts, spots, join)) {
       fail Fault.plaid_mismatch
     }
+
+    for target in order.targets {
+      CutMark { cut, cell } = target.mark
+      if not is_on_stripe(plaid, target.stripe, on_cloth(order.cuts[cut], spots[cut], cell)) {
+        fail Fault.off_stripe
+      }
+    }
   }
 
   Layout { order, spots: copy spots, length }
@@ -90,6 +115,21 @@ fn matches(plaid: Plaid, cuts: [Cut], spots: [Spot], join: Join) -> Bool {
   a = on_cloth(cuts[join.a.cut], spot_a, join.a.cell)
   b = on_cloth(cuts[join.b.cut], spot_b, join.b.cell)
   spot_a.turn == spot_b.turn and (a.x - b.x) % plaid.along == 0 and (a.y - b.y) % plaid.across == 0
+}
+
+// Whether the stripe's mark may land on this cell of the cloth.
+pub fn is_on_stripe(plaid: Plaid, stripe: Stripe, cell: Cell) -> Bool {
+  claim result
+    == (is_listed(stripe.along, cell.x - plaid.origin.x, plaid.along)
+      and is_listed(stripe.across, cell.y - plaid.origin.y, plaid.across))
+
+  allows(stripe.along, cell.x - plaid.origin.x, plaid.along)
+    and allows(stripe.across, cell.y - plaid.origin.y, plaid.across)
+}
+
+fn allows(listed: List<Int>?, cells: Int, repeat: Extent) -> Bool {
+  numbers = listed else return true
+  numbers.any(number => (cells - number) % repeat == 0)
 }
 
 // Looks at one row of the cloth, so that a long layout needs little memory.

@@ -1,5 +1,5 @@
-import ./order { Seam, Turn }
-import ./samples { mark, order_of, piece, plaid_order }
+import ./order { Cloth, Origin, Pattern, Seam, Turn }
+import ./samples { mark, order_of, piece, plaid_order, stripe }
 
 fn at(x: Int, y: Int, turn: Turn = 0) -> Spot { Spot { x, y, turn } }
 
@@ -38,4 +38,36 @@ test "a seam's marks have to be whole repeats apart, on pieces that are turned a
   expect Layout.check(order, [at(1, 1), at(each(4, 6, 7), 0)]) fails :plaid_mismatch
   expect Layout.check(order, [at(1, 1), at(5, each(1, 2))]) fails :plaid_mismatch
   expect Layout.check(order, [at(1, 1), at(4, 1, 180)]) fails :plaid_mismatch
+}
+
+// A pair of hooks, whose right one has these stripes.
+fn striped_hooks(plaid: Plaid?, stripes: [Stripe]) -> Frozen<Order> {
+  pieces = [piece("hook", "###/#..", [0, 90], pair: true)]
+  size = Pattern { name: "S", count: 1, pieces, stripes: copy stripes }
+  Frozen.of(Order(Cloth { width: 9, plaid }, [size]))
+}
+
+const tip = mark("hook", 2, 0, :right)
+
+test "a mark has to land on a listed stripe, counted from the origin in the cloth's directions" {
+  plaid = Plaid { along: 4, across: 3, origin: Origin { x: 1, y: 2 } }
+  order = striped_hooks(plaid, [stripe(tip, along: [3, 0], across: [2])])
+
+  // Mirrored, the tip is at (2, 1), and turned as well it's at (0, 2).
+  expect Layout.check(order, [at(20, 0), at(each(2, 3, 6), each(0, 3))]) succeeds
+  expect Layout.check(order, [at(20, 0), at(each(0, 1, 4), each(2, 5), 90)]) succeeds
+  expect Layout.check(order, [
+    at(20, 0),
+    each(at(1, 0), at(4, 0), at(2, 1), at(2, 0, 90)),
+  ]) fails :off_stripe
+}
+
+test "all of a piece's stripes hold, except on plain cloth" {
+  stripes = [stripe(tip, along: [0, 1]), stripe(tip, along: [1, 2]), stripe(tip, across: [1])]
+  order = striped_hooks(Plaid { along: 4, across: 3 }, stripes)
+  expect Layout.check(order, [at(20, 0), at(3, 0)]) succeeds
+
+  spots = [at(20, 0), each(at(2, 0), at(4, 0), at(3, 1))]
+  expect Layout.check(order, spots) fails :off_stripe
+  expect Layout.check(striped_hooks(none, stripes), spots) succeeds
 }

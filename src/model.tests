@@ -43,6 +43,19 @@ fn plaid_under(nest: Nest, placement: Placement, mark: Mark) -> (Int, Int, Int) 
   (x % plaid.along, y % plaid.across, placement.turn)
 }
 
+// Whether each of the piece's marks is on a stripe that it lists.
+fn is_on_its_stripes(nest: Nest, placement: Placement) -> Bool {
+  plaid = nest.cloth.plaid else return true
+  size_of(nest, placement).stripes.all(stripe => {
+    mark = Mark { piece: stripe.piece, hand: stripe.hand, x: stripe.x, y: stripe.y }
+    if not has_mark(placement, mark) { return true }
+    (x, y, _) = plaid_under(nest, placement, mark)
+    xs = stripe.along.map(numbers => numbers.map(n => (plaid.origin.x + n) % plaid.along))
+    ys = stripe.across.map(numbers => numbers.map(n => (plaid.origin.y + n) % plaid.across))
+    xs?.has(x) != false and ys?.has(y) != false
+  })
+}
+
 // Returns the first rule that the layout breaks.
 pub fn broken_rule(nest: Nest, pins: [Placement], marker: Marker) -> Text? {
   var cut_cells = List<(Int, Int)>(), piece_count = 0
@@ -53,6 +66,7 @@ pub fn broken_rule(nest: Nest, pins: [Placement], marker: Marker) -> Text? {
         for hand in hands {
           placement = placement_of(marker, size, garment, piece.name, hand)
           if not piece.turns.has(placement.turn) { return "turn" }
+          if not is_on_its_stripes(nest, placement) { return "stripe" }
           cut_cells.append(cells_under(paper_of(piece), placement, '#'))
           piece_count += 1
         }
@@ -124,7 +138,9 @@ fn ways_to_lay(nest: Nest, piece: Placement, columns: Int, rows: Int) -> List<La
     }
   }
 
-  ways.filter(way => way.cells.all(((_, y)) => y < nest.cloth.width))
+  ways
+    .filter(way => way.cells.all(((_, y)) => y < nest.cloth.width))
+    .filter(way => is_on_its_stripes(nest, way.placement))
 }
 
 fn has_mark(placement: Placement, mark: Mark) -> Bool {
@@ -181,7 +197,7 @@ pub fn has_a_layout(nest: Nest, pins: [Placement]) -> Bool {
     if pinned.any(other => other.placement.label() == pin.label()) { return false }
     next = lay(nest, pin)
     if next.cells.any(((x, y)) => x < 0 or y < 0 or y >= nest.cloth.width) { return false }
-    if not can_add(nest, pinned, next) { return false }
+    if not is_on_its_stripes(nest, pin) or not can_add(nest, pinned, next) { return false }
     pinned.push(next)
   }
 

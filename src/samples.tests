@@ -1,6 +1,6 @@
 // Helpers that the tests share.
 import random
-import ./order { Cloth, Hand, Mark, Order, Pattern, Piece, Plaid, Seam, Turn }
+import ./order { Cloth, Hand, Mark, Order, Pattern, Piece, Plaid, Seam, Stripe, Turn }
 
 // A piece from its rows, which are written with a / between them.
 pub fn piece(name: Str, rows: Str, turns: [Turn] = [0], pair: Bool = false) -> Piece {
@@ -20,6 +20,10 @@ pub fn mark(name: Str, x: Int, y: Int, hand: Hand = :single) -> Mark {
 pub fn plaid_order(width: Int, pieces: [Piece], seams: [Seam], count: Int = 1) -> Frozen<Order> {
   cloth = Cloth { width, plaid: Plaid { along: 4, across: 3 } }
   Frozen.of(Order(cloth, [Pattern { name: "S", count, pieces: copy pieces, seams: copy seams }]))
+}
+
+pub fn stripe(on: Mark, along: List<Int>? = none, across: List<Int>? = none) -> Stripe {
+  Stripe { piece: on.piece, hand: on.hand, x: on.x, y: on.y, along, across }
 }
 
 // A pair that narrows from `width` cells at one end to `end_width` at the other.
