@@ -37,10 +37,16 @@ fn resting_spots(plan: Plan, frontier: [Int], piece: Int, laid: [Spot?]) -> List
     }
   }
 
-  // The first of a group to be laid decides where the others may go.
+  // The first of a group to be laid decides where the others may go, so it has to put them all on
+  // their stripes.
   plan.turns(piece)
     .flat_map(turn => resting_spots_on(plan, frontier, piece, Lattice.free(turn)))
     .filter(spot => plan.has_room(piece, spot))
+    .filter_map(spot => if plan.grid(piece, spot.turn) is some(grid) {
+      grid.onward_from(spot)
+    } else {
+      spot
+    })
 }
 
 fn resting_spots_on(plan: Plan, frontier: [Int], piece: Int, lattice: Lattice) -> List<Spot> {

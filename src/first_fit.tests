@@ -1,7 +1,7 @@
 import random
 import ./layout { Layout }
-import ./order { Refusal }
-import ./samples { order_of, piece, random_order }
+import ./order { Refusal, Seam }
+import ./samples { mark, order_of, piece, random_order, stripe, striped_order }
 
 test "a piece is turned if that lets it slide further" {
   hooks = order_of(2, [piece("hook", "###/#..", [0, 180])], count: 2)
@@ -19,4 +19,11 @@ test "the first layout always passes the check" (seed: u32) {
   var rng = random.new(seed)
   order = random_order(edit rng)
   expect Layout.check(order, lay_out(Plan(order))) succeeds
+}
+
+test "a piece with no stripe is laid so that one that's sewn to it can be on its own" {
+  pieces = [piece("tab", "#"), piece("back", "###/###")]
+  seam = Seam { a: mark("tab", 0, 0), b: mark("back", 2, 1) }
+  order = striped_order(5, pieces, [stripe(mark("tab", 0, 0), [1], [0])], [seam])
+  expect lay_out(Plan(order)) == [Spot { x: 1, y: 0, turn: 0 }, Spot { x: 3, y: 3, turn: 0 }]
 }

@@ -197,6 +197,12 @@ pub spec fn Groups.are_grouped(self, piece: Int, other: Int) -> Bool {
   0 <= piece < @ties.size and 0 <= other < @ties.size and @ties[piece].group == @ties[other].group
 }
 
+// How far `member` lies from `leader`, which is in its group, give or take whole repeats.
+pub fn Groups.offset(self, member: Int, leader: Int, turn: Turn) -> Cell {
+  (mine, leaders) = (@ties[member].offsets[turn / 90], @ties[leader].offsets[turn / 90])
+  Cell { x: mine.x - leaders.x, y: mine.y - leaders.y }
+}
+
 // Where `member` may lie, once `leader`, which is in its group, is at the spot.
 pub fn Groups.lattice(self, member: Int, leader: Int, spot: Spot) -> Lattice {
   // No layout that has the leader there has the member anywhere else. Nor is the member in an
@@ -214,9 +220,9 @@ pub fn Groups.lattice(self, member: Int, leader: Int, spot: Spot) -> Lattice {
 
   if @members(member).size == 1 { return Lattice.free(spot.turn) }
 
-  (mine, leaders) = (@ties[member].offsets[spot.turn / 90], @ties[leader].offsets[spot.turn / 90])
-  x = (spot.x - leaders.x + mine.x).floor_mod(@repeat.along)
-  y = (spot.y - leaders.y + mine.y).floor_mod(@repeat.across)
+  offset = @offset(member, leader, spot.turn)
+  x = (spot.x + offset.x).floor_mod(@repeat.along)
+  y = (spot.y + offset.y).floor_mod(@repeat.across)
   Lattice {
     first: Spot { x, y, turn: spot.turn },
     step: Cell { x: @repeat.along, y: @repeat.across },

@@ -1,10 +1,11 @@
 // What the search needs to know about an order, worked out once.
 import ./bounds { has_every_turn, keeps_pins, none_is_shorter }
 import ./layout { Layout }
-import ./order { Label, Order, Refusal, Turn }
+import ./order { Label, Order, Refusal, Target, Turn }
 import ./outline { Outline }
 import ./placing { Spot, length_of, width_of }
 import ./plaid { Groups }
+import ./stripes { Grid }
 
 // The furthest along the roll that a piece may be pinned, which is past the end of any first
 // layout.
@@ -26,7 +27,8 @@ pub type Plan {
 
 // `turns` are those in which the piece fits across the cloth, along with the rest of its group.
 // `outlines` has one for each of them, at `turn / 90`, and all of a size's garments share them.
-data Part { turns: List<Turn>, outlines: List<Frozen<Outline>?> }
+// So does `grids`, if stripes bind the group.
+data Part { turns: List<Turn>, outlines: List<Frozen<Outline>?>, grids: [Grid?; 4] = [none; 4] }
 
 pub fn Plan.new(order: Frozen<Order>) -> Plan fails Refusal {
   claim if succeeds { identical(result.order, order) and result.has_no_pins() }
@@ -38,11 +40,26 @@ pub fn Plan.new(order: Frozen<Order>) -> Plan fails Refusal {
     fail Refusal { reason: "{order.cuts[piece].label} is wider than the cloth" }
   }
 
+  var first_garments = Map<Label, List<Grid>>()
   for piece in 0..order.cuts.size {
     members = copy plan.groups.members(piece)
     if piece != members[0] { continue }
     turns = plan.turns_for_group(piece)
     for member in members { plan.parts[member].turns = turns }
+
+    targets = stripes.targets_of(plan.groups, piece)
+    if targets.is_empty() { continue }
+    grids = plan.grids_for_group(piece, targets)
+
+    // A size's garments all have the same grids, so they share the first one's.
+    alike = first_garments.get_or_insert(Label { ..order.cuts[piece].label, garment: 1 }, grids)
+    for member in members {
+      plan.parts[member].turns = grids.map(grid => grid.turn)
+      for grid in alike {
+        plan.parts[member].grids[grid.turn / 90] =
+          grid.moved(plan.groups.offset(member, piece, grid.turn))
+      }
+    }
   }
 
   plan.least_length = plan.least_unpinned_length()
@@ -106,6 +123,46 @@ fn Plan.has_room_in_some_row(self, leader: Int, turn: Turn) -> Bool {
   false
 }
 
+// Returns the leader's grid for each turn in which its group can meet the targets. If there's none,
+// it names the first target that left no turn.
+fn Plan.grids_for_group(self, leader: Int, targets: [Target]) -> List<Grid> fails Refusal {
+  proved require every target in targets { stripes.binds(@groups, leader, target) }
+  claim if succeeds {
+    has_every_turn(@order, leader, result.map(grid => grid.turn))
+  } else {
+    bounds.has_no_layout(@order)
+  }
+
+  var grids = List<Grid>(), at_fault = 0
+  for turn in @turns(leader) {
+    grid = Grid(@groups, leader, turn, @rows_with_room(leader, turn), targets) catch conflict {
+      at_fault = max(at_fault, conflict.at)
+      continue
+    }
+
+    grids.push(grid)
+  }
+
+  if grids.is_empty() {
+    label = @order.cuts[targets[at_fault].mark.cut].label
+    fail Refusal { reason: "no layout has {label} on its stripes" }
+  }
+
+  grids
+}
+
+fn Plan.rows_with_room(self, leader: Int, turn: Turn) -> List<Int> {
+  claim every each: Layout {
+    if each.order == @order and each.spots.get(leader) is some(led) {
+      led.turn != turn or result.has(led.y)
+    }
+  }
+
+  List
+    .filled_by(@last_y(leader, turn) + 1, y => y)
+    .filter(y => @has_room(leader, Spot { x: 0, y, turn }))
+}
+
 // The cloth has to hold the pieces' area, and each piece in the shortest of its turns.
 fn Plan.least_unpinned_length(self) -> Int {
   claim none_is_shorter(@order, [], result)
@@ -133,6 +190,9 @@ pub fn Plan.turns(self, piece: Int) -> [Turn] { @parts[piece].turns }
 pub fn Plan.outline(self, piece: Int, turn: Turn) -> read Outline {
   (@parts[piece].outlines[turn / 90] else panic("the piece can't be turned that way")).value
 }
+
+// Where the piece may lie with one of its turns. It's none if no stripe binds the piece's group.
+pub fn Plan.grid(self, piece: Int, turn: Turn) -> read Grid? { @parts[piece].grids[turn / 90] }
 
 // The greatest y at which the piece is still on the cloth.
 pub fn Plan.last_y(self, piece: Int, turn: Turn) -> Int {

@@ -1,8 +1,10 @@
 import random
 import ./first_fit
 import ./layout { Layout }
-import ./order { Cloth, Mark, Pattern, Piece, Seam }
-import ./samples { mark, order_of, piece, plaid_order, random_mark, random_piece }
+import ./order { Cloth, Mark, Pattern, Piece, Seam, Stripe }
+import ./samples {
+  mark, order_of, piece, plaid_order, random_mark, random_piece, stripe, striped_order,
+}
 
 fn refusal_of(width: Int, pieces: [Piece], seams: [Seam]) -> Text {
   _ = Plan(plaid_order(width, pieces, seams)) catch refusal { return refusal.reason }
@@ -26,6 +28,33 @@ test "a piece that's sewn to itself is only turned so that its marks match" {
   sleeve = piece("sleeve", "####", [0, 90])
   underarm = Seam { a: mark("sleeve", 0, 0), b: mark("sleeve", 3, 0) }
   expect Plan(plaid_order(9, [sleeve], [underarm])).turns(0) == [90]
+}
+
+test "a turn that can't meet the stripes isn't used" {
+  // The marks are two cells apart, along the roll or across it.
+  stripes = [stripe(mark("band", 0, 0), along: [0]), stripe(mark("band", 2, 0), along: [0, 1])]
+  expect Plan(striped_order(9, [piece("band", "###", [0, 90, 180, 270])], stripes)).turns(0)
+    == [90, 270]
+}
+
+// Three bands that are sewn together at their first cells, on a cloth that's three cells wide.
+fn refusal_of_stripes(stripes: [Stripe]) -> Text {
+  pieces = ["a", "b", "c"].map(name => piece(name, "##", [0, 180]))
+  seams = ["b", "c"].map(name => Seam { a: mark("a", 0, 0), b: mark(name, 0, 0) })
+  _ = Plan(striped_order(3, pieces, stripes, seams)) catch refusal { return refusal.reason }
+  "none"
+}
+
+test "a refusal for stripes names a piece that's at fault" {
+  harmless = stripe(mark("a", 0, 0), across: [1])
+  expect refusal_of_stripes([harmless, stripe(mark("b", 0, 0), across: [3]), harmless])
+    == "no layout has the b of garment 1 in size S on its stripes"
+
+  // These two leave just one turn, in which c's stripe can't be kept.
+  stripes = [stripe(mark("a", 0, 0), along: [0]), stripe(mark("b", 1, 0), along: [each(1, 3)])]
+  expect refusal_of_stripes(stripes) == "none"
+  expect refusal_of_stripes(stripes + [stripe(mark("c", 1, 0), along: [2]), harmless])
+    == "no layout has the c of garment 1 in size S on its stripes"
 }
 
 test "seams tie nothing on plain cloth" {

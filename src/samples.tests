@@ -26,6 +26,24 @@ pub fn stripe(on: Mark, along: List<Int>? = none, across: List<Int>? = none) -> 
   Stripe { piece: on.piece, hand: on.hand, x: on.x, y: on.y, along, across }
 }
 
+// One garment, on a plaid that repeats every 4 cells both ways.
+pub fn striped_order(
+  width: Int,
+  pieces: [Piece],
+  stripes: [Stripe],
+  seams: [Seam] = [],
+) -> Frozen<Order> {
+  size = Pattern {
+    name: "S",
+    count: 1,
+    pieces: copy pieces,
+    seams: copy seams,
+    stripes: copy stripes,
+  }
+
+  Frozen.of(Order(Cloth { width, plaid: Plaid { along: 4, across: 4 } }, [size]))
+}
+
 // A pair that narrows from `width` cells at one end to `end_width` at the other.
 fn taper(name: Str, length: Int, width: Int, end_width: Int) -> Piece {
   rows = List.filled_by(width, y => {

@@ -1,0 +1,90 @@
+// Works out where pieces may lie so that their marks are on their stripes. A group's pieces keep
+// their distances on the plaid, so a stripe on any of them says where its leader may lie. Each
+// direction can be narrowed by itself.
+import ./drawing { Cell, Extent }
+import ./layout { Layout, is_listed }
+import ./order { Plaid, Target, Turn }
+import ./placing { Spot, on_cloth }
+import ./plaid { Groups }
+import ./stops { Stops }
+
+// The spots with one turn at which a piece leaves all of its group on their stripes.
+pub data Grid { turn: Turn, along: Stops, across: Stops }
+
+// The grid of a piece that lies this far from this grid's.
+pub fn Grid.moved(self, offset: Cell) -> Grid {
+  Grid { turn: @turn, along: @along.moved(offset.x), across: @across.moved(offset.y) }
+}
+
+// The first of the grid's spots in this one's row that isn't before it, if the row has any.
+pub fn Grid.onward_from(self, spot: Spot) -> Spot? {
+  if @across.from(spot.y) == spot.y { Spot { ..spot, x: @along.from(spot.x) } } else { none }
+}
+
+// The stripes that bind the piece's group. On plain cloth, none do.
+pub fn targets_of(groups: Groups, piece: Int) -> List<Target> {
+  claim every target in result { binds(groups, piece, target) }
+
+  if groups.order.cloth.plaid is none { return [] }
+  members = groups.members(piece)
+  groups.order.targets.filter(target => members.has(target.mark.cut))
+}
+
+pub spec fn binds(groups: Groups, piece: Int, target: Target) -> Bool {
+  groups.order.cloth.plaid is not none
+    and groups.order.targets.has(target)
+    and groups.are_grouped(piece, target.mark.cut)
+}
+
+// A position in a list of targets. That one can't be met along with those before it.
+pub data Conflict { at: Size }
+
+// Where the leader may lie with this turn, and meet all of the targets. `rows` are those in which
+// it could if it had none, in order.
+pub fn Grid.new(
+  groups: Groups,
+  leader: Int,
+  turn: Turn,
+  take rows: List<Int>,
+  targets: [Target],
+) -> Grid fails Conflict {
+  proved require every target in targets { binds(groups, leader, target) }
+  claim if succeeds { result.turn == turn }
+  claim if fails {
+    every each: Layout {
+      if each.order == groups.order and each.spots.get(leader) is some(led) {
+        led.turn != turn or not (old rows).has(led.y)
+      }
+    }
+  }
+
+  plaid = groups.order.cloth.plaid else panic("stripes only bind on plaid")
+  var columns = List.filled_by(plaid.along, x => x)
+  for at, target in targets {
+    mark = mark_of(groups, leader, Spot { x: 0, y: 0, turn }, target)
+    keep_listed(edit columns, target.stripe.along, mark.x - plaid.origin.x, plaid.along)
+    keep_listed(edit rows, target.stripe.across, mark.y - plaid.origin.y, plaid.across)
+    if columns.is_empty() or rows.is_empty() { fail Conflict { at } }
+  }
+
+  Grid { turn, along: Stops(plaid.along, columns), across: Stops(plaid.across, rows) }
+}
+
+// Where the target's mark lands once the leader is at the spot, give or take whole repeats.
+fn mark_of(groups: Groups, leader: Int, spot: Spot, target: Target) -> Cell {
+  offset = groups.offset(target.mark.cut, leader, spot.turn)
+  corner = Spot { ..spot, x: spot.x + offset.x, y: spot.y + offset.y }
+  on_cloth(groups.order.cuts[target.mark.cut], corner, target.mark.cell)
+}
+
+// Keeps the places from which `mark` more cells lead to a listed stripe.
+fn keep_listed(edit places: List<Int>, listed: List<Int>?, mark: Int, repeat: Extent) {
+  claim every place in old places {
+    if is_listed(listed, place + mark, repeat) { places.has(place) }
+  }
+
+  numbers = listed else return
+  var is_kept = List.filled(repeat, false)
+  for number in numbers { is_kept[(number - mark).floor_mod(repeat)] = true }
+  places.retain(place => is_kept[place.floor_mod(repeat)])
+}
