@@ -1,6 +1,8 @@
 import random
 import ./order { Seam, Turn }
-import ./samples { mark, order_of, piece, plaid_order, plaid_shirts, random_order }
+import ./samples {
+  mark, order_of, piece, plaid_order, plaid_shirts, random_order, stripe, striped_order,
+}
 
 // Searches until the call rests.
 fn Call.run(edit self) {
@@ -181,4 +183,30 @@ test "a pin is refused if it would push the other side of a seam off the cloth" 
   var call = Call(order.value, patience: 0)
   expect call.pin([pin("pocket", 0, 2)]) fails Refusal { .. }
   expect call.pin([pin("pocket", 0, 1)]) succeeds
+}
+
+// Only the front has a stripe, and the back is sewn to it.
+fn refusal_on_stripes(pins: [Pin]) -> Text {
+  pieces = [piece("front", "##/##", [0, 90, 180]), piece("back", "##/##", [0, 90, 180])]
+  seam = Seam { a: mark("front", 1, 0), b: mark("back", 0, 0) }
+  order = striped_order(6, pieces, [stripe(mark("front", 0, 0), [0, 1], [0])], [seam])
+  var call = Call(order.value, patience: 0)
+  call.pin(pins) catch refusal {
+    return refusal.reason
+      .replace(" of garment 1 in size S", "")
+      .replace("can't be pinned there", "…")
+  }
+
+  "none"
+}
+
+test refusal_on_stripes {
+  [pin("front", 5, 4)]                    => "none"
+  [pin("back", 2, 0)]                     => "none"
+  [pin("front", 1_999_999, 3, 180)]       => "none"
+  [pin("front", 0, 0), pin("back", 5, 4)] => "none"
+  [pin("front", 2, 0)]                    => "the front …: the front would be off its stripes"
+  [pin("front", 0, 0, 180)]               => "the front …: the front would be off its stripes"
+  [pin("back", 0, 0)]                     => "the back …: the front would be off its stripes"
+  [pin("front", 0, 0), pin("back", 6, 4)] => "the back …: its plaid wouldn't match that of the front"
 }

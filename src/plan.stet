@@ -267,6 +267,12 @@ fn Plan.obstacle(self, piece: Int, spot: Spot) -> Text? {
   if not cut.turns.has(spot.turn) { return "it may not be turned that way" }
   if not layout.is_on_cloth(cut, spot, @order.cloth.width) { return "it would be off the cloth" }
   if spot.x > max_pin_x { return "a pin's x is at most {max_pin_x}" }
+
+  // An anchor has put the group on its stripes already, and only has to be matched.
+  if @anchor(piece) is none and stripes.stray_piece(@groups, piece, spot) is some(stray) {
+    return "{@order.cuts[stray].label} would be off its stripes"
+  }
+
   if not (@turns(piece).has(spot.turn) and @has_room(piece, spot)) {
     return "its seams couldn't match"
   }

@@ -70,6 +70,21 @@ pub fn Grid.new(
   Grid { turn, along: Stops(plaid.along, columns), across: Stops(plaid.across, rows) }
 }
 
+// A piece of the leader's group that couldn't be on its stripes, once the leader is at the spot.
+pub fn stray_piece(groups: Groups, leader: Int, spot: Spot) -> Int? {
+  claim every each: Layout {
+    if each.order == groups.order and each.spots.get(leader) == spot { result is none }
+  }
+
+  plaid = try groups.order.cloth.plaid
+  for target in targets_of(groups, leader) {
+    mark = mark_of(groups, leader, spot, target)
+    if not layout.is_on_stripe(plaid, target.stripe, mark) { return target.mark.cut }
+  }
+
+  none
+}
+
 // Where the target's mark lands once the leader is at the spot, give or take whole repeats.
 fn mark_of(groups: Groups, leader: Int, spot: Spot, target: Target) -> Cell {
   offset = groups.offset(target.mark.cut, leader, spot.turn)
