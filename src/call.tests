@@ -1,5 +1,5 @@
 import random
-import ./order { Seam, Turn }
+import ./order { Seam, Stripe, Turn }
 import ./samples {
   mark, order_of, piece, plaid_order, plaid_shirts, random_order, stripe, striped_order,
 }
@@ -45,9 +45,9 @@ test "the search moves a garment to another point of the plaid, if that saves cl
 // The cloth that shirts take on four plaids, in all. One length depends too much on luck to tell a
 // good search from a poor one. With `is_pinned`, each left back stays where it was first laid, so
 // that no shirt can move to another point of the plaid.
-fn length_of_plaid_shirts(is_pinned: Bool) -> Int {
+fn length_of_plaid_shirts(is_pinned: Bool, stripes: [Stripe] = []) -> Int {
   [(75, 4, 3), (70, 5, 5), (56, 3, 2), (75, 6, 4)].sum(((width, along, across)) => {
-    var call = Call(plaid_shirts(width, along, across), patience: 5000)
+    var call = Call(plaid_shirts(width, along, across, stripes), patience: 5000)
     first = call.best().layout
     for i, cut in first.order.cuts {
       if is_pinned and cut.label.piece == "back" and cut.label.hand is :left {
@@ -69,6 +69,43 @@ test "the search saves cloth on plaid shirts" {
 // Here those seeds gave 1,084 to 1,103.
 test "the search saves cloth on plaid shirts that are pinned" {
   expect length_of_plaid_shirts(is_pinned: true) <= 1115
+}
+
+// Here the first layouts take 1,274. Six seeds gave 1,056 to 1,098, and a search that never moved a
+// shirt to another stripe or turn gave 1,112.
+test "the search saves cloth on plaid shirts with stripes" {
+  centre = stripe(mark("back", 0, 0, :left), along: [2], across: [0, 1])
+  expect length_of_plaid_shirts(is_pinned: false, stripes: [centre]) <= 1105
+}
+
+// A tab with these stripes only saves cloth if it's in the ring's hole. Returns where it's first
+// laid, and where the search leaves it.
+fn spots_of_tab(turns: [Turn], along: List<Int>, across: List<Int>) -> (Spot, Spot) {
+  pieces = [piece("ring", "########/#####..#/#####.##/########"), piece("tab", "##/#.", turns)]
+  order = striped_order(4, pieces, [stripe(mark("tab", 0, 0), along, across)])
+  var call = Call(order.value, patience: 1000)
+  call.run()
+  (call.offers[0].layout.spots[1], call.best().layout.spots[1])
+}
+
+test "the search moves a striped piece to another repeat, stripe or turn" {
+  in_hole = Spot { x: 5, y: 1, turn: 0 }
+  expect spots_of_tab([0], [1], [1]) == (Spot { x: 9, y: 1, turn: 0 }, in_hole)
+  expect spots_of_tab([0], [0, 1], [0, 1]) == (Spot { x: 8, y: 0, turn: 0 }, in_hole)
+  expect spots_of_tab([0, 180], [1], [1]) == (Spot { x: 8, y: 0, turn: 180 }, in_hole)
+}
+
+test "the search moves a garment to another of its stripes, if that saves cloth" {
+  // The front is a cell further along the plaid than the back, so it can only be at 0 on stripe 3.
+  seam = Seam { a: mark("back", 1, 0), b: mark("front", 0, 0) }
+  (along, length) = each(([0, 3], 9), ([0, 2], 10))
+  pieces = [piece("back", "######"), piece("front", "###")]
+  var call = Call(
+    striped_order(1, pieces, [stripe(mark("back", 0, 0), along)], [seam]).value,
+    patience: 1000,
+  )
+  call.run()
+  expect call.offers[0].layout.length == 12 and call.best().layout.length == length
 }
 
 // `advance` panics if the search proposes a layout that's faulty or isn't shorter.

@@ -16,6 +16,8 @@ pub fn Lattice.free(turn: Turn) -> Lattice {
   Lattice { first: Spot { x: 0, y: 0, turn }, step: Cell { x: 1, y: 1 } }
 }
 
+pub fn Lattice.is_free(self) -> Bool { @step == Cell { x: 1, y: 1 } }
+
 pub spec fn Lattice.includes(self, spot: Spot) -> Bool {
   @step.x > 0
     and @step.y > 0

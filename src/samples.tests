@@ -55,7 +55,7 @@ fn taper(name: Str, length: Int, width: Int, end_width: Int) -> Piece {
 }
 
 // Six shirts. Seams tie all eight pieces of each into one group.
-pub fn plaid_shirts(width: Int, along: Int, across: Int) -> Order {
+pub fn plaid_shirts(width: Int, along: Int, across: Int, stripes: [Stripe] = []) -> Order {
   pieces = [
     taper("back", 36, 14, 9),
     taper("front", 34, 13, 7),
@@ -70,7 +70,7 @@ pub fn plaid_shirts(width: Int, along: Int, across: Int) -> Order {
   }
 
   cloth = Cloth { width, plaid: Plaid { along, across } }
-  Order(cloth, [Pattern { name: "S", count: 6, pieces, seams }])
+  Order(cloth, [Pattern { name: "S", count: 6, pieces, seams, stripes: copy stripes }])
 }
 
 // A ragged piece of up to `max_side` cells each way, which may have holes and loose parts.

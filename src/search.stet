@@ -109,7 +109,10 @@ fn Search.squeezed_board(edit self) -> Board {
   (strip_at, strip) = (@rng.below(@best_length), @best_length - length)
   closed_up = List.filled_by(@best.size, piece => {
     spot = @best[piece]
-    @plan.pins[piece] else Spot { ..spot, x: spot.x - if spot.x >= strip_at { strip } else { 0 } }
+    if @plan.pins[piece] is some(pin) { return pin }
+    closed = Spot { ..spot, x: spot.x - if spot.x >= strip_at { strip } else { 0 } }
+    grid = @plan.grid(piece, spot.turn) else return closed
+    grid.nearest(closed.corner(), spot.corner())
   })
 
   // Each piece follows a leader in its group, so that their seams still match.

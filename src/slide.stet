@@ -1,4 +1,5 @@
 // Moves a piece to where it clashes least: it tries spots at random, and slides the best downhill.
+// Every spot that it tries keeps the stripes.
 import random { Rng }
 import ./board { Board }
 import ./drawing { Cell }
@@ -127,7 +128,8 @@ fn Trial.slide_downhill(edit self, plan: Plan, board: Board, edit work: Int) {
     cost_before = @cost
     (along, across) = (step.round_up(@lattice.step.x), step.round_up(@lattice.step.y))
     for (dx, dy) in directions {
-      wanted = Cell { x: @spot.x + dx * along, y: @spot.y + dy * across }
+      var wanted = Cell { x: @spot.x + dx * along, y: @spot.y + dy * across }
+      if plan.grid(@piece, @spot.turn) is some(grid) { wanted = grid.step(@spot, wanted) }
       @try_spot(plan, board, @lattice, wanted, edit work)
     }
 
@@ -152,8 +154,14 @@ fn Trial.try_spot(
   if cost < @cost { self = Trial { piece: @piece, lattice, spot, cost } }
 }
 
+// A piece that's free has to find its stripes. One that follows its group is on them already.
 fn nearest_on_board(plan: Plan, board: Board, piece: Int, lattice: Lattice, wanted: Cell) -> Spot {
-  lattice.nearest(wanted, last_corner(plan, board, piece, lattice))
+  last = last_corner(plan, board, piece, lattice)
+  if plan.grid(piece, lattice.first.turn) is some(grid) and lattice.is_free() {
+    return grid.nearest(wanted, last)
+  }
+
+  lattice.nearest(wanted, last)
 }
 
 // The furthest that the piece can go each way, and stay on the board.

@@ -43,3 +43,10 @@ pub fn Stops.nearest(self, wanted: Int, last: Int) -> Int {
   (below, above) = (@up_to(at), @from(at))
   if below < 0 or (above <= last and above - at <= at - below) { above } else { below }
 }
+
+// Returns `wanted`, or the next stop that way from `start` if that's further.
+pub fn Stops.step(self, start: Int, wanted: Int) -> Int {
+  if wanted > start { return max(wanted, @from(start + 1)) }
+  if wanted < start { return min(wanted, @up_to(start - 1)) }
+  start
+}

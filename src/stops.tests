@@ -24,3 +24,9 @@ test "a free direction of the longest repeat is one run" {
   at = each(0, 1023, 1024, 2_000_000)
   expect stops.from(at) == at and stops.up_to(at) == at
 }
+
+test "a step goes at least as far as the next stop" {
+  stops = Stops(10, [2, 3])
+  expect [-15, -1, 0, 1, 15].map(cells => stops.step(22, 22 + cells)) == [7, 13, 22, 23, 37]
+  expect stops.step(23, 24) == 32
+}

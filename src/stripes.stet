@@ -21,6 +21,17 @@ pub fn Grid.onward_from(self, spot: Spot) -> Spot? {
   if @across.from(spot.y) == spot.y { Spot { ..spot, x: @along.from(spot.x) } } else { none }
 }
 
+// The spot that's nearest to `wanted`, of those that aren't past `last`. If they all are in one
+// direction, it's the first in that direction.
+pub fn Grid.nearest(self, wanted: Cell, last: Cell) -> Spot {
+  Spot { x: @along.nearest(wanted.x, last.x), y: @across.nearest(wanted.y, last.y), turn: @turn }
+}
+
+// Lengthens a step from the spot to `wanted`, if it's too short to reach another stripe.
+pub fn Grid.step(self, from: Spot, wanted: Cell) -> Cell {
+  Cell { x: @along.step(from.x, wanted.x), y: @across.step(from.y, wanted.y) }
+}
+
 // The stripes that bind the piece's group. On plain cloth, none do.
 pub fn targets_of(groups: Groups, piece: Int) -> List<Target> {
   claim every target in result { binds(groups, piece, target) }
