@@ -25,7 +25,13 @@ fn cells_under(take paper: Paper, placement: Placement, wanted: u8) -> List<(Int
 
 fn paper_of(piece: Piece) -> Paper { piece.rows.map(row => copy row.bytes) }
 
-fn placement_of(marker: Marker, size: Pattern, garment: Int, piece: Str, hand: Hand) -> Placement {
+pub fn placement_of(
+  marker: Marker,
+  size: Pattern,
+  garment: Int,
+  piece: Str,
+  hand: Hand,
+) -> Placement {
   found = marker.pieces.filter(each => {
     each.size == size.name and each.garment == garment and each.piece == piece and each.hand == hand
   })
@@ -35,7 +41,7 @@ fn placement_of(marker: Marker, size: Pattern, garment: Int, piece: Str, hand: H
 }
 
 // The mark's point of the plaid, and the way that its piece is turned.
-fn plaid_under(nest: Nest, placement: Placement, mark: Mark) -> (Int, Int, Int) {
+pub fn plaid_under(nest: Nest, placement: Placement, mark: Mark) -> (Int, Int, Int) {
   plaid = nest.cloth.plaid else return (0, 0, 0)
   var paper = paper_of(piece_of(nest, placement))
   paper[mark.y][mark.x] = '*'

@@ -1,10 +1,10 @@
 // Plays a cutter against a session, and judges every answer by the plain model in model.tests.
 import json
 import random
-import ./model { broken_rule, fits_within, has_a_layout, pieces_needed }
-import ./order { Cloth, Pattern, Plaid, Seam }
+import ./model { broken_rule, fits_within, has_a_layout, pieces_needed, placement_of, plaid_under }
+import ./order { Cloth, Origin, Pattern, Plaid, Seam }
 import ./protocol { Placement }
-import ./samples { piece, random_cloth, random_mark, random_piece, random_size }
+import ./samples { piece, random_cloth, random_mark, random_piece, random_size, stripe }
 
 // What the cutter has asked for in one call, and has been sent.
 data Trial { nest: Nest, pins: List<Placement> = [], markers: List<Marker> = [] }
@@ -13,16 +13,70 @@ fn Session.ask(edit self, request: Request) -> List<Event> {
   @answer(protocol.parse_request(json.encode(request)))
 }
 
-fn open_trial(edit session: Session, edit rng: random.Rng, call: Str) -> Trial {
+// Gives the mix any origin, and up to three stripes in each size. They may leave it no layout.
+fn add_stripes(edit nest: Nest, edit rng: random.Rng) {
+  plaid = nest.cloth.plaid else Plaid { along: 9, across: 9 }
+  origin = Origin { x: rng.below(plaid.along), y: rng.below(plaid.across) }
+  nest.cloth.plaid = nest.cloth.plaid.map(each => Plaid { ..each, origin })
+  for edit size in nest.sizes {
+    for _ in 0..rng.between(0, 3) {
+      along = List.filled_by(rng.between(1, 3), _ => rng.below(plaid.along))
+      across = List.filled_by(rng.between(1, 3), _ => rng.below(plaid.across))
+      on = random_mark(edit rng, size.pieces[rng.below(size.pieces.size)])
+      size.stripes.push(match rng.below(3) {
+        0 => stripe(on, along: along)
+        1 => stripe(on, across: across)
+        else => stripe(on, along, across)
+      })
+    }
+  }
+}
+
+// Adds to each list the stripe that its mark is on in the layout, for every garment.
+fn list_stripes_of(edit nest: Nest, marker: Marker) {
+  before = copy nest
+  plaid = before.cloth.plaid else return
+  for at, size in before.sizes {
+    for edit entry in nest.sizes[at].stripes {
+      for garment in 1..=size.count {
+        placement = placement_of(marker, size, garment, entry.piece, entry.hand)
+        (x, y, _) = plaid_under(before, placement, entry.mark())
+        if edit entry.along is some(along) {
+          along.push((x - plaid.origin.x).floor_mod(plaid.along))
+        }
+
+        if edit entry.across is some(across) {
+          across.push((y - plaid.origin.y).floor_mod(plaid.across))
+        }
+      }
+    }
+  }
+}
+
+// A mix that has a layout. Its stripes, if any, are known to allow one that was made without them.
+fn sound_nest(edit rng: random.Rng, call: Str, is_striped: Bool) -> Nest {
   sizes: List<Pattern> = [random_size(edit rng, "S"), random_size(edit rng, "M")]
-  nest = Nest { call, cloth: random_cloth(edit rng), sizes, patience: 12 }
+  var nest = Nest { call, cloth: random_cloth(edit rng), sizes, patience: 12 }
+  if not is_striped { return nest }
+
+  var session = Session()
+  [_, :layout(unstriped), ..] = session.ask(:nest(nest)) else panic("the mix was refused")
+  add_stripes(edit nest, edit rng)
+  list_stripes_of(edit nest, unstriped)
+  nest
+}
+
+fn open_trial(edit session: Session, edit rng: random.Rng, call: Str, is_striped: Bool) -> Trial {
+  nest = sound_nest(edit rng, call, is_striped)
   [:started(_), :layout(first), ..] = session.ask(:nest(nest)) else panic("the mix was refused")
+  expect broken_rule(nest, [], first) is none
   Trial { nest, markers: [first] }
 }
 
 test "every layout follows the spec, whatever the cutter pins" (seed: u32) {
   var rng = random.new(seed), session = Session()
-  var trials = [open_trial(edit session, edit rng, "0"), open_trial(edit session, edit rng, "1")]
+  is_striped = each(false, true)
+  var trials = ["0", "1"].map(call => open_trial(edit session, edit rng, call, is_striped))
   for _ in 0..6 {
     for event in session.advance() else panic("canceled") {
       :layout(marker) = event else continue
@@ -98,7 +152,8 @@ fn tiny_nest(edit rng: random.Rng) -> Nest {
 
 test "a call only rests at `shortest_possible` if no layout is shorter" (seed: u32) {
   var rng = random.new(seed), session = Session(), pins = List<Placement>()
-  nest = tiny_nest(edit rng)
+  var nest = tiny_nest(edit rng)
+  if each(false, true) { add_stripes(edit nest, edit rng) }
   var events = session.ask(:nest(nest))
   for needed in pieces_needed(nest) {
     if events is not [:refused(_)] and session.settle(events) is (length, :shortest_possible) {
@@ -136,9 +191,10 @@ fn awkward_nest(edit rng: random.Rng) -> Nest {
 }
 
 // Asks for an awkward mix, and then for pins that are put anywhere, one or two at a time.
-fn try_awkward_requests(edit rng: random.Rng) {
+fn try_awkward_requests(edit rng: random.Rng, is_striped: Bool) {
   var session = Session(), pins = List<Placement>()
-  nest = awkward_nest(edit rng)
+  var nest = awkward_nest(edit rng)
+  if is_striped { add_stripes(edit nest, edit rng) }
   reply = session.ask(:nest(nest))
   expect (reply is [:refused(_)]) == not has_a_layout(nest, [])
   [:started(_), :layout(first), ..] = reply else return
@@ -164,5 +220,25 @@ fn try_awkward_requests(edit rng: random.Rng) {
 
 test "a mix or a pin is refused just when it has no layout" (seed: u32) {
   var rng = random.new(seed)
-  for _ in 0..10 { try_awkward_requests(edit rng) }
+  is_striped = each(false, true)
+  for _ in 0..10 { try_awkward_requests(edit rng, is_striped) }
+}
+
+// All that the cutter is sent, until the call rests.
+fn events_for(nest: Nest) -> List<Event> {
+  var session = Session()
+  var events = session.ask(:nest(nest))
+  while session.is_searching() { events.append(session.advance() else panic("canceled")) }
+  events
+}
+
+test "an origin changes nothing without stripes, and stripes change nothing on plain cloth" (
+  seed: u32,
+) {
+  var rng = random.new(seed)
+  nest = sound_nest(edit rng, "a", is_striped: false)
+  var changed = copy nest
+  add_stripes(edit changed, edit rng)
+  if nest.cloth.plaid is not none { changed.sizes = nest.sizes }
+  expect events_for(changed) == events_for(nest)
 }
