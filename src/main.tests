@@ -261,3 +261,157 @@ test "a shutdown doesn't wait for a cutter" with scenarios {
     expect send("ann", []) == [`{"event":"bye","reason":"the server is shutting down"}`]
   })
 }
+
+const square = `"rows":["###","###","###"]`
+const front = `{"name":"front",` + square + "}"
+const checks = `,"plaid":{"along":4,"across":4}`
+
+// A request for one size. `size` has its fields, after its name and count.
+fn mix(width: Int, size: Str, plaid: Str = checks, count: Int = 1) -> Text {
+  `{"op":"nest","call":"a","patience":20000,"cloth":{"width":`
+    + "{width}{plaid}"
+    + `},"sizes":[{"name":"S","count":`
+    + "{count},{size}}]}"
+}
+
+fn centre(piece: Str, lists: Str) -> Text { `{"piece":"` + piece + `","x":1,"y":1,` + lists + "}" }
+
+fn one_piece(piece: Str, stripes: [Text]) -> Text {
+  `"pieces":[` + piece + `],"stripes":[` + stripes.join(",") + "]"
+}
+
+// Opens the call and returns its layouts once it rests. They all have to follow the model's rules.
+fn layouts_for(request: Text) -> List<Marker> {
+  :nest(nest) = protocol.parse_request(request) else panic("that isn't a nest")
+  reply = write_bytes_until("ann", request + "\n", 10s, sent => sent.contains("resting"))
+  lines = reply.bytes().utf8_lossy().lines().map(line => copy line)
+  expect lines[lines.size - 1].contains("resting")
+  layouts = layouts_in(lines, "a")
+  expect layouts.all(marker => model.broken_rule(nest, [], marker) is none)
+  layouts
+}
+
+// The last layout's length and corners. It ends the call.
+fn outcome_of(request: Text) -> (Int, List<(Int, Int)>) {
+  last = layouts_for(request).last() else panic("there's no layout")
+  _ = send("ann", [cancel("a")])
+  (last.length, last.pieces.map(piece => (piece.x, piece.y)))
+}
+
+fn is_refused(request: Text) -> Bool {
+  send("ann", [request]) is [line] and line.starts_with(`{"event":"refused","call":"a",`)
+}
+
+fn centred_front() -> Text {
+  one_piece(front, [centre("front", `"along":[0],"across":[0]`)])
+}
+
+test "a mark is put on its stripes, which count from the origin" with scenarios {
+  with_server(() => {
+    expect outcome_of(mix(6, centred_front())) == (6, [(3, 3)])
+    moved = `,"plaid":{"along":4,"across":4,"origin":{"x":1,"y":2}}`
+    expect outcome_of(mix(6, centred_front(), moved)) == (3, [(0, 1)])
+    expect outcome_of(mix(6, centred_front(), plaid: "")).0 == 3
+    expect send("ann", [mix(5, centred_front())])
+      == refusal("a", "no layout has the front of garment 1 in size S on its stripes")
+  })
+}
+
+test "garments may use different stripes of a list" with scenarios {
+  with_server(() => {
+    one = outcome_of(mix(6, one_piece(front, [centre("front", `"across":[1]`)]), count: 2))
+    expect one.0 == 6 and one.1.sorted() == [(0, 0), (3, 0)]
+    two = outcome_of(mix(6, one_piece(front, [centre("front", `"across":[0,1]`)]), count: 2))
+    expect two.0 == 3 and two.1.sorted() == [(0, 0), (0, 3)]
+  })
+}
+
+test "a stripe's mark is mirrored with a right piece" with scenarios {
+  with_server(() => {
+    side = `{"name":"side","pair":true,"rows":["###","#.."],"turns":[0]}`
+    stripes = ["left", "right"].map(
+      hand => `{"piece":"side","hand":"` + hand + `","x":0,"y":1,"across":[1]}`
+    )
+    expect send("ann", [mix(2, one_piece(side, stripes))])
+      == refusal("a", "no layout has the right side of garment 1 in size S on its stripes")
+
+    layouts = layouts_for(mix(2, one_piece(side.replace("[0]", "[0,180]"), stripes)))
+    expect layouts.all(marker => marker.pieces.map(piece => piece.turn) == [0, 180])
+    expect layouts.last()?.length == 6
+  })
+}
+
+test "stripes keep the cloth's directions when a piece is turned" with scenarios {
+  with_server(() => {
+    band = `{"name":"band","rows":["###"],"turns":[90]}`
+    stripe = `{"piece":"band","x":2,"y":0,"along":[2],"across":[3]}`
+    expect outcome_of(mix(4, one_piece(band, [stripe]))) == (3, [(2, 1)])
+  })
+}
+
+fn sewn_squares(back_stripes: [Text] = []) -> Text {
+  stripes = [centre("front", `"along":[1],"across":[1]`)] + back_stripes
+  seams = `,"seams":[{"a":{"piece":"front","x":2,"y":0},"b":{"piece":"back","x":0,"y":0}}]`
+  mix(7, one_piece(front + `,{"name":"back",` + square + "}", stripes) + seams)
+}
+
+test "a stripe binds the pieces that seams lead to" with scenarios {
+  with_server(() => {
+    (length, corners) = outcome_of(sewn_squares())
+    expect length == 5 and (corners == [(0, 0), (2, 4)] or corners == [(0, 4), (2, 0)])
+    expect is_refused(sewn_squares([centre("back", `"along":[0]`)]))
+    expect outcome_of(sewn_squares([centre("back", `"along":[0,3]`)])).0 == 5
+  })
+}
+
+fn pin(piece: Str, x: Int, y: Int) -> Text {
+  `{"op":"pin","call":"a","pieces":[{"size":"S","garment":1,"hand":"single","turn":0,"piece":"`
+    + piece
+    + `","x":`
+    + "{x}"
+    + `,"y":`
+    + "{y}}]}"
+}
+
+test "a pin has to leave every piece on its stripes" with scenarios {
+  with_server(() => {
+    _ = layouts_for(sewn_squares())
+    expect is_refused(pin("front", 1, 0))
+    expect is_refused(pin("back", 3, 4))
+    lines = send("ann", [pin("back", 6, 0)])
+    expect lines[0] == `{"event":"pinned","call":"a"}`
+    expect layouts_in(lines, "a").last()?.length == 9
+  })
+}
+
+test "a mistaken stripe or origin is refused, and the connection stays open" with scenarios {
+  with_server(() => {
+    request = mix(6, centred_front())
+    for (sound, mistaken) in [
+      (`"along":[0]`, `"along":[4]`),
+      (`"along":[0]`, `"along":[-1]`),
+      (`"along":[0]`, `"along":[]`),
+      (`"along":[0]`, `"along":0`),
+      (`"along":[0]`, `"alnog":[0]`),
+      (`,"along":[0],"across":[0]`, ""),
+      (`"x":1`, `"x":3`),
+      (`"x":1`, `"hand":"left","x":1`),
+      (`"across":4`, `"across":4,"origin":{"x":4,"y":0}`),
+      (`"across":4`, `"across":4,"origin":{"x":1}`),
+    ] {
+      expect is_refused(request.replace(sound, mistaken))
+    }
+
+    expect outcome_of(request).0 == 6
+  })
+}
+
+test "a mix may have 4,000 stripes, and no more" with scenarios {
+  with_server(() => {
+    (dot, stripe) = (`{"name":"dot","rows":["#"]}`, `{"piece":"dot","x":0,"y":0,"across":[1]}`)
+    expect is_refused(mix(6, one_piece(dot, List.filled(9, copy stripe)), count: 500))
+    request = mix(6, one_piece(dot, List.filled(8, copy stripe)), count: 500)
+    (length, corners) = outcome_of(request)
+    expect length == 250 and corners.size == 500 and corners.all(((_, y)) => y is 1 | 5)
+  })
+}
