@@ -142,16 +142,19 @@ pub fn Order.new(cloth: Cloth, sizes: [Pattern]) -> Order fails Refusal {
     }
   }
 
+  prove every label: Label { times_listed(cuts, label) == times_wanted(sizes, label) }
   var joins = List<Join>()
-  for size in sizes {
+  for at, size in sizes {
+    invariant every earlier in sizes[..at] { has_seams(cuts, joins, earlier) }
     invariant every join in joins { join.a.cut < cuts.size and join.b.cut < cuts.size }
+    invariant every join in joins {
+      any each in sizes { is_seam_of(cuts, join, each) }
+    }
 
     joins.append(joins_of(size, cuts))
   }
 
-  var targets = List<Target>()
-  for size in sizes { targets.append(targets_of(size, cuts)) }
-
+  targets = list_targets(sizes, cuts)
   Order { cloth, cuts, joins, targets }
 }
 
@@ -280,7 +283,28 @@ fn check_piece_names(size: Pattern) fails Refusal {
   }
 }
 
+// These numbers are the README's, and not the code's own limits.
+spec fn are_within_limits(cloth: Cloth, sizes: [Pattern]) -> Bool {
+  (along, across) = (cloth.plaid?.along else 1024, cloth.plaid?.across else 1024)
+  (if cloth.plaid?.origin is some(origin) { 0 <= origin.x < along and 0 <= origin.y < across })
+    and sizes.sum(size => size.count * size.stripes.size) <= 4000
+    and every size in sizes {
+      every stripe in size.stripes {
+        (stripe.along is not none or stripe.across is not none)
+          and is_well_listed(stripe.along, along)
+          and is_well_listed(stripe.across, across)
+      }
+    }
+}
+
+spec fn is_well_listed(listed: List<Int>?, repeat: Int) -> Bool {
+  numbers = listed else return true
+  1 <= numbers.size <= 1024 and every number in numbers { 0 <= number < repeat }
+}
+
 fn check_stripes(cloth: Cloth, sizes: [Pattern]) fails Refusal {
+  claim succeeds == are_within_limits(cloth, sizes)
+
   // Plain cloth takes any stripe that some plaid has.
   plaid = cloth.plaid else Plaid { along: max_extent, across: max_extent }
   if not (0 <= plaid.origin.x < plaid.along and 0 <= plaid.origin.y < plaid.across) {
@@ -371,6 +395,27 @@ fn joins_of(size: Pattern, cuts: [Cut]) -> List<Join> fails Refusal {
   }
 
   joins
+}
+
+fn list_targets(sizes: [Pattern], cuts: [Cut]) -> List<Target> fails Refusal {
+  claim if succeeds {
+    every size in sizes { has_stripes(cuts, result, size) }
+  }
+
+  claim if succeeds {
+    every target in result {
+      target.mark.cut < cuts.size and any size in sizes { is_stripe_of(cuts, target, size) }
+    }
+  }
+
+  var targets = List<Target>()
+  for at, size in sizes {
+    invariant every earlier in sizes[..at] { has_stripes(cuts, targets, earlier) }
+
+    targets.append(targets_of(size, cuts))
+  }
+
+  targets
 }
 
 fn targets_of(size: Pattern, cuts: [Cut]) -> List<Target> fails Refusal {

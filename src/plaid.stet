@@ -55,6 +55,7 @@ pub type Groups {
   groups: List<Group>,
   ties: List<Tie>,
 }
+  claim if @order.cloth.plaid is some(plaid) { @repeat == plaid }
   claim @ties.size == @order.cuts.size
   claim every tie in @ties { 0 <= tie.group < @groups.size }
 
@@ -201,6 +202,21 @@ pub spec fn Groups.are_grouped(self, piece: Int, other: Int) -> Bool {
 
 // How far `member` lies from `leader`, which is in its group, give or take whole repeats.
 pub fn Groups.offset(self, member: Int, leader: Int, turn: Turn) -> Cell {
+  claim every layout: Layout {
+    if layout.order == @order
+        and @are_grouped(leader, member)
+        and @order.cloth.plaid is some(plaid) {
+      (led, found) = (layout.spots[leader], layout.spots[member])
+      if led.turn == turn {
+        found.turn == turn
+          and found.x.floor_mod(plaid.along) == (led.x + result.x).floor_mod(plaid.along)
+          and found.y.floor_mod(plaid.across) == (led.y + result.y).floor_mod(plaid.across)
+      }
+    }
+  } by {
+    follows_the_leader(self, layout, leader, member)
+  }
+
   (mine, leaders) = (@ties[member].offsets[turn / 90], @ties[leader].offsets[turn / 90])
   Cell { x: mine.x - leaders.x, y: mine.y - leaders.y }
 }

@@ -134,7 +134,13 @@ fn Plan.grids_for_group(self, leader: Int, targets: [Target]) -> List<Grid> fail
   }
 
   var grids = List<Grid>(), at_fault = 0
-  for turn in @turns(leader) {
+  for at, turn in @turns(leader) {
+    invariant every each: Layout {
+      if each.order == @order and each.spots.get(leader) is some(led) {
+        if @turns(leader)[..at].has(led.turn) { grids.any(grid => grid.turn == led.turn) }
+      }
+    }
+
     grid = Grid(@groups, leader, turn, @rows_with_room(leader, turn), targets) catch conflict {
       at_fault = max(at_fault, conflict.at)
       continue
@@ -158,9 +164,9 @@ fn Plan.rows_with_room(self, leader: Int, turn: Turn) -> List<Int> {
     }
   }
 
-  List
-    .filled_by(@last_y(leader, turn) + 1, y => y)
-    .filter(y => @has_room(leader, Spot { x: 0, y, turn }))
+  proof bounds.boxes_are_on_cloth(@order)
+  rows = stripes.places_below(@last_y(leader, turn) + 1)
+  rows.filter(y => @has_room(leader, Spot { x: 0, y, turn }))
 }
 
 // The cloth has to hold the pieces' area, and each piece in the shortest of its turns.

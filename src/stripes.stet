@@ -1,6 +1,8 @@
 // Works out where pieces may lie so that their marks are on their stripes. A group's pieces keep
 // their distances on the plaid, so a stripe on any of them says where its leader may lie. Each
 // direction can be narrowed by itself.
+part proofs/stripes
+
 import ./drawing { Cell, Extent }
 import ./layout { Layout, is_listed }
 import ./order { Plaid, Target, Turn }
@@ -70,9 +72,32 @@ pub fn Grid.new(
   }
 
   plaid = groups.order.cloth.plaid else panic("stripes only bind on plaid")
-  var columns = List.filled_by(plaid.along, x => x)
+  var columns = places_below(plaid.along)
   for at, target in targets {
-    mark = mark_of(groups, leader, Spot { x: 0, y: 0, turn }, target)
+    invariant every each: Layout {
+      if each.order == groups.order and each.spots.get(leader) is some(led) {
+        if led.turn == turn and (old rows).has(led.y) {
+          columns.has(led.x.floor_mod(plaid.along)) and rows.has(led.y)
+        }
+      }
+    }
+
+    mark = mark_of(groups, leader, turn, target)
+    prove every each: Layout {
+      if each.order == groups.order and each.spots.get(leader) is some(led) {
+        if led.turn == turn {
+          is_listed(
+            target.stripe.along,
+            led.x.floor_mod(plaid.along) + mark.x - plaid.origin.x,
+            plaid.along,
+          )
+        }
+      }
+    } by {
+      spec x = each.spots[leader].x
+      recurs(target.stripe.along, x, x.floor_mod(plaid.along), mark.x - plaid.origin.x, plaid.along)
+    }
+
     keep_listed(edit columns, target.stripe.along, mark.x - plaid.origin.x, plaid.along)
     keep_listed(edit rows, target.stripe.across, mark.y - plaid.origin.y, plaid.across)
     if columns.is_empty() or rows.is_empty() { fail Conflict { at } }
@@ -89,18 +114,45 @@ pub fn stray_piece(groups: Groups, leader: Int, spot: Spot) -> Int? {
 
   plaid = try groups.order.cloth.plaid
   for target in targets_of(groups, leader) {
-    mark = mark_of(groups, leader, spot, target)
-    if not layout.is_on_stripe(plaid, target.stripe, mark) { return target.mark.cut }
+    mark = mark_of(groups, leader, spot.turn, target)
+    cell = Cell { x: spot.x + mark.x, y: spot.y + mark.y }
+    if not layout.is_on_stripe(plaid, target.stripe, cell) { return target.mark.cut }
   }
 
   none
 }
 
-// Where the target's mark lands once the leader is at the spot, give or take whole repeats.
-fn mark_of(groups: Groups, leader: Int, spot: Spot, target: Target) -> Cell {
-  offset = groups.offset(target.mark.cut, leader, spot.turn)
-  corner = Spot { ..spot, x: spot.x + offset.x, y: spot.y + offset.y }
-  on_cloth(groups.order.cuts[target.mark.cut], corner, target.mark.cell)
+// How far the target's mark lands from the leader's corner, give or take whole repeats.
+fn mark_of(groups: Groups, leader: Int, turn: Turn, target: Target) -> Cell {
+  proved require binds(groups, leader, target)
+  claim every each: Layout {
+    if each.order == groups.order and each.spots.get(leader) is some(led) {
+      if led.turn == turn { is_reached(each, led, result, target) }
+    }
+  }
+
+  offset = groups.offset(target.mark.cut, leader, turn)
+  corner = Spot { x: offset.x, y: offset.y, turn }
+  mark = on_cloth(groups.order.cuts[target.mark.cut], corner, target.mark.cell)
+  prove every each: Layout {
+    if each.order == groups.order and each.spots.get(leader) is some(led) {
+      if led.turn == turn { is_reached(each, led, mark, target) }
+    }
+  } by {
+    if each.spots[leader].turn == turn {
+      reaches_its_stripes(each, each.spots[leader], offset, mark, target)
+    }
+  }
+
+  mark
+}
+
+pub fn places_below(end: Size) -> List<Int> {
+  claim every place in 0..end { result.has(place) }
+
+  places = List.filled_by(end, place => place)
+  prove every place in 0..end { places[place] == place }
+  places
 }
 
 // Keeps the places from which `mark` more cells lead to a listed stripe.
