@@ -144,15 +144,7 @@ pub fn Order.new(cloth: Cloth, sizes: [Pattern]) -> Order fails Refusal {
 
   prove every label: Label { times_listed(cuts, label) == times_wanted(sizes, label) }
   var joins = List<Join>()
-  for at, size in sizes {
-    invariant every earlier in sizes[..at] { has_seams(cuts, joins, earlier) }
-    invariant every join in joins { join.a.cut < cuts.size and join.b.cut < cuts.size }
-    invariant every join in joins {
-      any each in sizes { is_seam_of(cuts, join, each) }
-    }
-
-    joins.append(joins_of(size, cuts))
-  }
+  for size in sizes { joins.append(joins_of(size, cuts)) }
 
   targets = list_targets(sizes, cuts)
   Order { cloth, cuts, joins, targets }
@@ -409,11 +401,7 @@ fn list_targets(sizes: [Pattern], cuts: [Cut]) -> List<Target> fails Refusal {
   }
 
   var targets = List<Target>()
-  for at, size in sizes {
-    invariant every earlier in sizes[..at] { has_stripes(cuts, targets, earlier) }
-
-    targets.append(targets_of(size, cuts))
-  }
+  for size in sizes { targets.append(targets_of(size, cuts)) }
 
   targets
 }

@@ -93,9 +93,6 @@ pub fn Grid.new(
           )
         }
       }
-    } by {
-      spec x = each.spots[leader].x
-      recurs(target.stripe.along, x, x.floor_mod(plaid.along), mark.x - plaid.origin.x, plaid.along)
     }
 
     keep_listed(edit columns, target.stripe.along, mark.x - plaid.origin.x, plaid.along)
@@ -150,9 +147,7 @@ fn mark_of(groups: Groups, leader: Int, turn: Turn, target: Target) -> Cell {
 pub fn places_below(end: Size) -> List<Int> {
   claim every place in 0..end { result.has(place) }
 
-  places = List.filled_by(end, place => place)
-  prove every place in 0..end { places[place] == place }
-  places
+  List.filled_by(end, place => place)
 }
 
 // Keeps the places from which `mark` more cells lead to a listed stripe.

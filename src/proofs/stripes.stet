@@ -25,24 +25,4 @@ proof fn reaches_its_stripes(each: Layout, led: Spot, offset: Cell, mark: Cell, 
   claim is_reached(each, led, mark, target)
 
   prove layout.is_met(plaid, each.order.cuts, each.spots, target)
-  recurs(
-    target.stripe.along,
-    found.x,
-    led.x + offset.x,
-    mark.x - offset.x - plaid.origin.x,
-    plaid.along,
-  )
-  recurs(
-    target.stripe.across,
-    found.y,
-    led.y + offset.y,
-    mark.y - offset.y - plaid.origin.y,
-    plaid.across,
-  )
-}
-
-// Two places that are whole repeats apart lead to the same stripes.
-proof fn recurs(listed: List<Int>?, a: Int, b: Int, mark: Int, repeat: Int) {
-  require repeat > 0, a.floor_mod(repeat) == b.floor_mod(repeat)
-  claim if is_listed(listed, a + mark, repeat) { is_listed(listed, b + mark, repeat) }
 }
