@@ -70,7 +70,14 @@ pub fn taper(name: Str, length: Int, width: Int, end_width: Int) -> Text {
     .finish()
 }
 
-pub fn nest(call: Str, cloth: Str, count: Int, pieces: [Text], seams: [Text] = []) -> Text {
+pub fn nest(
+  call: Str,
+  cloth: Str,
+  count: Int,
+  pieces: [Text],
+  seams: [Text] = [],
+  stripes: [Text] = [],
+) -> Text {
   `{"op":"nest","call":"`
     + call
     + `","cloth":`
@@ -81,7 +88,21 @@ pub fn nest(call: Str, cloth: Str, count: Int, pieces: [Text], seams: [Text] = [
     + pieces.join(",")
     + `],"seams":[`
     + seams.join(",")
+    + `],"stripes":[`
+    + stripes.join(",")
     + "]}]}"
+}
+
+// A stripe on the first cell of a piece's left hand, with the same list for both directions.
+pub fn stripe(piece: Str, numbers: [Int]) -> Text {
+  json.object()
+    .put("piece", piece)
+    .put("hand", "left")
+    .put("x", 0)
+    .put("y", 0)
+    .put("along", numbers)
+    .put("across", numbers)
+    .finish()
 }
 
 pub fn accept(edit server: Connection, offer: Event) {

@@ -6,7 +6,9 @@ import net
 import random
 import tasks
 import server/listener { Connection }
-import ./cutter { Event, accept, max_line_size, nest, next_event, taper, wait_for, with_server }
+import ./cutter {
+  Event, accept, max_line_size, nest, next_event, stripe, taper, wait_for, with_server,
+}
 
 // With this much memory, the server takes this many connections.
 const memory = "1G"
@@ -40,6 +42,7 @@ type Load =
   | many_fields
   | long_pin
   | searches
+  | stripes
 
 fn Load.requests(self) -> List<Text> {
   cloth = `{"width":150}`
@@ -62,6 +65,14 @@ fn Load.requests(self) -> List<Text> {
 
     // These lines are short, and their calls only grow once they've all been opened.
     :searches => List.filled_by(12, i => nest("rush {i}", cloth, 250, [taper("a", 60, 40, 18)]))
+
+    // Each garment may lie on hundreds of stripes in each turn, though they're only listed once.
+    :stripes => {
+      dot = `{"name":"a","rows":["#"],"pair":true,"turns":[0,90,180,270]}`
+      plaid = `{"width":1024,"plaid":{"along":1024,"across":1024}},"patience":0`
+      stripes = List.filled(16, stripe("a", List.filled_by(512, i => 2 * i)))
+      List.filled_by(3, i => nest("rush {i}", plaid, 250, [dot], [], stripes))
+    }
   }
 }
 

@@ -1,15 +1,17 @@
 // Runs the built server with the largest requests, and with many cutters.
 import tasks
 import server/listener { Connection }
-import ./cutter { accept, connect, max_line_size, nest, next_event, taper, wait_for, with_server }
+import ./cutter {
+  accept, connect, max_line_size, nest, next_event, stripe, taper, wait_for, with_server,
+}
 
 // The longest line, with 500 of the largest pieces on the widest cloth, and 4,000 seams.
-fn check_largest(edit server: Connection) {
+fn check_largest(edit server: Connection, stripes: [Text]) {
   pieces = [taper("a", 1024, 1024, 100), taper("b", 1024, 500, 200)]
   seam =
     `{"a":{"piece":"a","hand":"left","x":0,"y":0},"b":{"piece":"b","hand":"right","x":5,"y":9}}`
   cloth = `{"width":1024,"plaid":{"along":40,"across":30}}`
-  request = nest("large", cloth, 125, pieces, List.filled(32, seam))
+  request = nest("large", cloth, 125, pieces, List.filled(32, seam), stripes)
   server.send(request.pad_end(max_line_size) + "\n")
   if wait_for(edit server, "started").pieces?.text() != "500" { panic("pieces are missing") }
 
@@ -53,7 +55,11 @@ fn check_all_calls_advance(edit server: Connection) {
 
 fn main() {
   with_server([], port => {
-    connect(port, (edit server) => check_largest(edit server))
+    connect(port, (edit server) => check_largest(edit server, []))
+
+    // This makes 4,000 stripes, with the longest lists.
+    stripes = List.filled(32, stripe("a", List.filled_by(1024, i => i % 10 * 3)))
+    connect(port, (edit server) => check_largest(edit server, stripes))
     connect(port, (edit server) => check_savings(edit server))
     tasks.each_index(4, _ => connect(port, (edit server) => check_all_calls_advance(edit server)))
   })
