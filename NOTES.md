@@ -26,9 +26,7 @@
 - A seam matches both along the roll and across it. For cloth that's only striped one way, give the
   other direction a repeat of 1.
 - A turn in which a piece can't meet its stripes isn't used. If that leaves no layout, the refusal
-  names the piece of a stripe that can't be kept along with the earlier ones.
-- A pin is refused if its piece would be off its stripes, or would take a piece that seams lead to
-  off its own.
+  names the piece of a stripe that can't be kept along with those that are listed before it.
 - An origin has both an `x` and a `y`.
 - A pin can't be taken out. Cancel the call and start again.
 - Nothing is kept. Calls belong to their connection and end with it, so the cutter keeps the accepted

@@ -1,8 +1,9 @@
 # Uniform Cutting Layouts
 
 A TCP server that nests garment pieces on cloth. A cutter opens a call for each size mix that's worth
-trying, and the server searches them all at once, keeping to the grain and matching plaid at marked
-seams. Shorter layouts stream back until the cutter accepts one, or pins pieces and continues.
+trying, and the server searches them all at once, keeping to the grain, matching plaid at marked seams
+and putting marks on chosen stripes. Shorter layouts stream back until the cutter accepts one, or pins
+pieces and continues.
 
 ## Running it
     stet build
@@ -65,6 +66,35 @@ This is examples/skirts.jsonl, spread over several lines:
 - `patience` is how many moves in a row may find nothing shorter before the search rests. Without it,
   the search goes on until the call ends or it's certain that nothing is shorter.
 
+### Stripes
+To make every garment look the same, give its size a list of `stripes`. In examples/stripes.jsonl,
+this puts the middle of each front's hem on one bar of the plaid, and on either of two stripes:
+```json
+"stripes": [{"piece": "front", "x": 24, "y": 15, "along": [3], "across": [0, 4]}]
+```
+- `piece`, `hand`, `x` and `y` give a mark as in a seam. It's mirrored and turned with its piece.
+- `along` and `across` list where the mark may land, in the cloth's directions: so many cells past the
+  plaid's origin, give or take whole repeats. Each number is from 0 to one less than that repeat. Any
+  of them will do, and garments may use different ones. Leave one list out if that direction is free.
+- The origin is (0, 0), or the cell of the first repeat that you give, as in
+  `"plaid": {"along": 8, "across": 8, "origin": {"x": 1, "y": 2}}`.
+- All of a piece's marks hold, and they also bind the pieces that seams lead to. A mix or a pin that
+  can't keep them is refused, and the reason names a piece at fault.
+- On plain cloth, stripes bind nothing, and their numbers may be 0 to 1,023.
+
+Stripes cost cloth. That example has six skirts, each with a front and a back of 25 by 31 cells that
+are sewn together, a band and two pockets. The cloth is 75 wide, and its plaid repeats every 8 cells.
+With a `patience` of 20,000, they take these lengths:
+
+| The middle of the hem is on | First layout | Last layout |
+|-|-|-|
+| any stripe | 164 | 138 |
+| `across` [0, 4] | 164 | 148 |
+| `across` [0] | 164 | 151 |
+| `along` [3] and `across` [0, 4] | 188 | 180 |
+
+The last costs most because a panel of 25 cells is just too long for three repeats, and takes four.
+
 ### Layouts and pins
 A layout's `pieces` look like this:
 
@@ -82,7 +112,8 @@ list of pins wakes a search that ran out of patience.
 |-|-|
 | A line | 4 MiB |
 | Open calls on a connection | 16 |
-| A mix | 500 pieces and 4,000 seams, over all its garments |
+| A mix | 500 pieces, 4,000 seams and 4,000 stripes, over all its garments |
+| A stripe's `along` or `across` | 1 to 1,024 numbers |
 | The cloth's width, a plaid's repeat, a drawing's sides | 1,024 cells |
 | Runs of `#` in a drawing's row or column | 16 |
 | A name | 64 bytes |
@@ -91,9 +122,10 @@ list of pins wakes a search that ran out of patience.
 
 ## How it works
 src/first_fit.stet makes a first layout. src/search.stet then squeezes the best one onto less cloth,
-and slides the pieces apart again. Those only propose. src/layout.stet decides whether a layout may
-be offered, and src/call.stet holds the offers and the pins. src/bounds.stet and
-src/proofs/plaid.stet prove what every layout has to take.
+and slides the pieces apart again. Both keep to the spots that src/plaid.stet allows for seams, and
+src/stripes.stet for stripes. They only propose. src/layout.stet decides whether a layout may be
+offered, and src/call.stet holds the offers and the pins. src/bounds.stet and src/proofs/ prove what
+every layout has to take.
 
 On four cores, four mixes of shirts or trousers, of 33 to 495 pieces, went from using 69 to 74% of
 the cloth to 84 to 87% in 20 seconds. Shirts on plaid went from 63 to 69% to 80 to 83%.
@@ -105,7 +137,7 @@ src/session.stet returns. They're about requests that get an answer: a panic dro
 **Proved:**
 - A call has the cloth that its `nest` asked for, each required piece and hand exactly once, and
   nothing else, for as long as it's open. Each piece has the shape that was drawn and just the turns
-  that were permitted, and each garment has just its size's seams.
+  that were permitted, and each garment has just its size's seams and stripes.
 - Laying a piece never stretches it, and flips it over only if it's a right one.
 - A call has just the pins that it was asked for and didn't refuse. No later request or slice of the
   search changes or loses one, and a layout that agrees with the pins isn't withdrawn by them.
@@ -115,26 +147,31 @@ src/session.stet returns. They're about requests that get an answer: a panic dro
   latest 256 on offer.
 - A layout's length has no cloth to spare at its end: some piece reaches its last cell.
 - `shortest_possible` is true: no layout that follows the rules and keeps the pins is shorter. The
-  rules are those of the check below, so the two pieces at a seam are turned alike.
+  rules are those of the check below, so the stripes are kept, and the two pieces at a seam are
+  turned alike.
 - Pins on an open call are only refused if no layout has them all, or if one passes the limit on `x`.
 - A mix whose pieces could be listed is only refused if it has no layout, its name is in use, or
-  there's no room for another call. That a well-formed mix can be listed is only tested.
+  there's no room for another call. That a well-formed mix can be listed is only tested,
+  except that an origin, a stripe's lists and the number of stripes are refused just when they're
+  outside the limits above.
 - A request changes only the call that it names, and a refused one changes nothing. The search never
   ends a call.
 
 **Checked on every layout,** by a check that's proved not to miss a fault or be skipped: each piece
 has one spot and a permitted turn, none overlaps another or leaves the cloth or the stated length,
-seams match, pinned pieces are at their pins, and it's shorter than the call's other offers. The
-search itself isn't proved. If it ever failed the check, the connection would be dropped and the
-layout never sent.
+seams match, each mark is on a stripe that was listed for it, pinned pieces are at their pins, and
+it's shorter than the call's other offers. The search itself isn't proved. If it ever failed the
+check, the connection would be dropped and the layout never sent.
 
 **Only tested:**
 - That the first layout and the search's layouts pass the check, and that a mix or a pin with no
-  layout is refused before it gets that far. Generated sessions, whose seams form chains and rings,
-  are judged by a plain model that shares no geometry with the server (src/model.tests).
+  layout is refused before it gets that far. Generated sessions, with and without stripes, whose
+  seams form chains and rings, are judged by a plain model that shares no geometry with the server
+  (src/model.tests).
+- That a refusal for stripes names a piece at fault, and that an origin changes nothing without them.
 - That the search rests when it should.
 - That the search saves cloth, on skirts on plain cloth, and on shirts on four plaids, with and
-  without pins.
+  without pins or stripes. That it moves a striped piece to another repeat, stripe or turn.
 - The JSON and its defaults, the limits, and the connections: that each keeps its session and sends
   its events in order, its timeouts, and a shutdown.
 - That cutters keep their open calls when memory runs short. src/memory.stet sets memory aside by

@@ -415,3 +415,20 @@ test "a mix may have 4,000 stripes, and no more" with scenarios {
     expect length == 250 and corners.size == 500 and corners.all(((_, y)) => y is 1 | 5)
   })
 }
+
+const striped_skirts: [u8] = embed "../examples/stripes.jsonl"
+
+test "stripes cost the cloth that the README says" with scenarios {
+  with_server(() => {
+    lists = `"along":[3],"across":[0,4]`
+    (changed, first, last) = each(
+      (`"across":[0,1,2,3,4,5,6,7]`, 164, 138),
+      (`"across":[0,4]`, 164, 148),
+      (`"across":[0]`, 164, 151),
+      (lists, 188, 180),
+    )
+
+    layouts = layouts_for(striped_skirts.utf8_lossy().trim().replace(lists, changed))
+    expect layouts[0].length == first and layouts.last()?.length == last
+  })
+}
