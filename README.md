@@ -151,9 +151,8 @@ src/session.stet returns. They're about requests that get an answer: a panic dro
   turned alike.
 - Pins on an open call are only refused if no layout has them all, or if one passes the limit on `x`.
 - A mix whose pieces could be listed is only refused if it has no layout, its name is in use, or
-  there's no room for another call. That a well-formed mix can be listed is only tested,
-  except that an origin, a stripe's lists and the number of stripes are refused just when they're
-  outside the limits above.
+  there's no room for another call. That a well-formed mix can be listed is only tested.
+- No call is opened with an origin, a stripe's list or a number of stripes that's outside its limits.
 - A request changes only the call that it names, and a refused one changes nothing. The search never
   ends a call.
 

@@ -115,6 +115,7 @@ pub spec fn Order.is_for(self, cloth: Cloth, sizes: [Pattern]) -> Bool {
 
 pub fn Order.new(cloth: Cloth, sizes: [Pattern]) -> Order fails Refusal {
   claim if succeeds { result.is_for(cloth, sizes) }
+  claim if succeeds { has_sound_stripes(cloth, sizes) }
 
   check_names(sizes)
   if not 1 <= sizes.sum(size => size.count * size.cut_count()) <= max_cuts {
@@ -276,7 +277,7 @@ fn check_piece_names(size: Pattern) fails Refusal {
 }
 
 // These numbers are the README's, and not the code's own limits.
-spec fn are_within_limits(cloth: Cloth, sizes: [Pattern]) -> Bool {
+spec fn has_sound_stripes(cloth: Cloth, sizes: [Pattern]) -> Bool {
   (along, across) = (cloth.plaid?.along else 1024, cloth.plaid?.across else 1024)
   (if cloth.plaid?.origin is some(origin) { 0 <= origin.x < along and 0 <= origin.y < across })
     and sizes.sum(size => size.count * size.stripes.size) <= 4000
@@ -295,7 +296,7 @@ spec fn is_well_listed(listed: List<Int>?, repeat: Int) -> Bool {
 }
 
 fn check_stripes(cloth: Cloth, sizes: [Pattern]) fails Refusal {
-  claim succeeds == are_within_limits(cloth, sizes)
+  claim succeeds == has_sound_stripes(cloth, sizes)
 
   // Plain cloth takes any stripe that some plaid has.
   plaid = cloth.plaid else Plaid { along: max_extent, across: max_extent }
