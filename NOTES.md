@@ -1,9 +1,12 @@
 # Notes
 
 ## Open questions
-- **Is an origin that's off the plaid's repeat refused, even in a mix with no stripes?** Yes. The
-  ticket gives an origin's range, and also says that such a mix gets the same answers "whatever its
-  origin". That's taken to mean any origin in the range.
+- **May a `start` move a pinned piece, along with the rest of its layout?** No. The ticket moves
+  every piece and doesn't mention pins, so rule 6 stands: a call with a pin is refused any `start`
+  but 0. If a pin is only meant to hold a piece's place within its layout, that refusal can go.
+- **May a `start` take a mark off its stripes?** No. The ticket doesn't mention stripes, so rule 5
+  stands, and such a `start` is refused. That takes the plaid's origin to count from the roll's 0,
+  and not from the `start`.
 
 ## Rules that must always hold
 1. Every piece that I asked for is in the layout exactly once, and nothing else is.
@@ -11,13 +14,17 @@
 3. No two pieces overlap, and none hangs off the cloth or past the length that I'm told.
 4. A piece is only turned in a way that I allowed.
 5. The two marks of a seam land on the same point of the plaid, and each mark that I put on a stripe
-   is on one that I listed for it. That goes for every layout, even the first.
+   is on one that I listed for it. That goes for every layout, even the first, and for one that's
+   accepted further along the roll.
 6. A piece that I pinned never moves.
 7. Until I pin something, each layout is shorter than the last, and the one that I accept is the one
-   that I get.
+   that I get, moved as a whole by my `start`. No piece turns, or shifts against another.
 8. If I'm told `shortest_possible`, no layout with my stripes and pins is shorter.
 9. A mix or a pin that's well formed and within the limits is only refused if no layout keeps its
    stripes, seams and pins together, or if there's no room for another call.
+10. No piece of an accepted layout lies before the `start` that I gave, or past the length that I'm
+    told.
+11. An accept with no `start`, or a `start` of 0, gets the layout just as it was sent.
 
 ## Other rules
 - The two pieces at a marked seam are turned the same way, or an uneven plaid would run opposite ways
@@ -27,7 +34,11 @@
   other direction a repeat of 1.
 - A turn in which a piece can't meet its stripes isn't used. If that leaves no layout, the refusal
   names the piece of a stripe that can't be kept along with those that are listed before it.
-- An origin has both an `x` and a `y`.
+- An origin has both an `x` and a `y`. One that's off the plaid's repeat is refused, even in a mix
+  with no stripes.
+- A `start` needn't be a whole number of repeats, so long as each mark lands on a stripe that's listed
+  for it. If one wouldn't, the refusal names its piece and the next `start` that would do. The server
+  never picks a `start` itself.
 - A pin can't be taken out. Cancel the call and start again.
 - Nothing is kept. Calls belong to their connection and end with it, so the cutter keeps the accepted
   layout.
