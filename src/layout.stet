@@ -92,16 +92,36 @@ pub fn Layout.check(order: Frozen<Order>, spots: [Spot]) -> Layout fails Fault {
     if not order.joins.all(join => matches(plaid, order.cuts, spots, join)) {
       fail Fault.plaid_mismatch
     }
+  }
 
-    for target in order.targets {
-      CutMark { cut, cell } = target.mark
-      if not is_on_stripe(plaid, target.stripe, on_cloth(order.cuts[cut], spots[cut], cell)) {
-        fail Fault.off_stripe
-      }
+  if stray_cut(order, spots) is not none { fail Fault.off_stripe }
+  Layout { order, spots: copy spots, length }
+}
+
+// The piece at this position in the order's cuts would have a mark off its stripes.
+pub data Stray { cut: Size }
+
+// The same layout, `start` cells further along the roll. Its pieces keep their distances, so only
+// its stripes have to be checked again.
+pub fn Layout.moved(self, start: Size) -> Layout fails Stray {
+  require @length > 0
+
+  spots = @spots.map(spot => Spot { ..spot, x: spot.x + start })
+  if stray_cut(@order, spots) is some(cut) { fail Stray { cut } }
+  Layout { order: @order, spots, length: @length + start }
+}
+
+// The first piece that has a mark off its stripes.
+fn stray_cut(order: Order, spots: [Spot]) -> Size? {
+  plaid = try order.cloth.plaid
+  for target in order.targets {
+    CutMark { cut, cell } = target.mark
+    if not is_on_stripe(plaid, target.stripe, on_cloth(order.cuts[cut], spots[cut], cell)) {
+      return cut
     }
   }
 
-  Layout { order, spots: copy spots, length }
+  none
 }
 
 pub fn is_on_cloth(cut: Cut, spot: Spot, cloth_width: Int) -> Bool {

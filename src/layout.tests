@@ -71,3 +71,26 @@ test "all of a piece's stripes hold, except on plain cloth" {
   expect Layout.check(order, spots) fails :off_stripe
   expect Layout.check(striped_hooks(none, stripes), spots) succeeds
 }
+
+test "a layout moves along the roll as a whole" {
+  start = each(0, 1, 120)
+  moved = Layout.check(hooks(), [at(0, 0), at(1, 0, 180)]).moved(start)
+  expect moved.spots == [at(start, 0), at(start + 1, 0, 180)] and moved.length == start + 4
+}
+
+test "a layout only moves to where its marks are on listed stripes" {
+  plaid = Plaid { along: 4, across: 3, origin: Origin { x: 1, y: 2 } }
+  spots = [at(20, 0), at(2, 0)]
+  layout = Layout.check(striped_hooks(plaid, [stripe(tip, along: [3, 0])]), spots)
+  expect layout.moved(each(0, 1, 4, 5)) succeeds
+  expect layout.moved(each(2, 3, 6)) fails Stray { cut: 1 }
+}
+
+test "a stripe doesn't hold a layout back if it's only across the roll, or on plain cloth" {
+  order = each(
+    striped_hooks(Plaid { along: 4, across: 3 }, [stripe(tip, across: [1])]),
+    striped_hooks(none, [stripe(tip, along: [0])]),
+  )
+
+  expect Layout.check(order, [at(20, 0), at(2, 0)]).moved(each(0..4)) succeeds
+}
