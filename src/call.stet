@@ -16,6 +16,11 @@ const work_per_slice = 30_000_000
 // How many moves in a row may find nothing shorter before the search rests.
 pub type Patience = Int where it >= 0
 
+const max_start = 2_000_000
+
+// How many cells of the roll are already taken.
+pub type Start = Int where 0 <= it <= max_start
+
 // Why a search isn't running.
 pub type Rest = shortest_possible | out_of_patience
 
@@ -101,6 +106,29 @@ pub fn Call.offer(self, number: Int) -> Offer fails Refusal {
 
   @offers.first_where(offer => offer.number == number)
     else fail Refusal { reason: "layout {number} isn't on offer" }
+}
+
+pub spec fn Call.can_move(self, offer: Offer, start: Int) -> Bool {
+  start == 0 or (@plan.has_no_pins() and offer.layout.keeps_stripes_from(start))
+}
+
+// The offer as it will be cut, `start` cells along the roll. Pins and stripes don't move with it.
+pub fn Call.offer_from(self, number: Int, start: Start) -> Offer fails Refusal {
+  offer = @offer(number)
+  if start > 0 and @plan.pins.find_where(pin => pin is not none) is some(piece) {
+    fail Refusal {
+      reason: "a `start` would move {@plan.order.cuts[piece].label}, which is pinned, "
+        + "so leave `start` out, or open the mix again without pins",
+    }
+  }
+
+  moved = offer.layout.moved(start) catch stray {
+    fail Refusal {
+      reason: "a `start` of {start} would take {@plan.order.cuts[stray.cut].label} off its stripes",
+    }
+  }
+
+  Offer { number, layout: Frozen.of(moved) }
 }
 
 pub spec fn Call.is_at_shortest(self) -> Bool {

@@ -98,6 +98,15 @@ pub fn Layout.check(order: Frozen<Order>, spots: [Spot]) -> Layout fails Fault {
   Layout { order, spots: copy spots, length }
 }
 
+// Each mark would still be on a stripe that was listed for it, this much further along the roll.
+pub spec fn Layout.keeps_stripes_from(self, start: Int) -> Bool {
+  plaid = @order.cloth.plaid else return true
+  every target in @order.targets {
+    (x, _) = place(@order.cuts[target.mark.cut], @spots[target.mark.cut], target.mark.cell)
+    is_listed(target.stripe.along, x + start - plaid.origin.x, plaid.along)
+  }
+}
+
 // The piece at this position in the order's cuts would have a mark off its stripes.
 pub data Stray { cut: Size }
 

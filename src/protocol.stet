@@ -1,6 +1,6 @@
 // The messages that a cutter and the server exchange. Each is one line of JSON.
 import json { Json }
-import ./call { Offer, Patience, Rest }
+import ./call { Offer, Patience, Rest, Start }
 import ./order { Cloth, Hand, Label, Name, Pattern, Turn }
 import ./placing { Spot }
 
@@ -13,7 +13,7 @@ pub data Nest { call: Name, cloth: Cloth, sizes: List<Pattern>, patience: Patien
 pub data Pins { call: Name, pieces: List<Placement> }
 
 // The layout is named by its number, since a newer one may be on its way to the cutter.
-pub data Accept { call: Name, layout: Int }
+pub data Accept { call: Name, layout: Int, start: Start = 0 }
 
 pub data CallName { call: Name }
 
@@ -51,19 +51,20 @@ pub fn Placement.label(self) -> Label {
 
 pub fn Placement.spot(self) -> Spot { Spot { x: @x, y: @y, turn: @turn } }
 
-// The cutter is told just what was checked.
-pub spec fn Marker.shows(self, offer: Offer) -> Bool {
+// The cutter is told just what was checked, with all of it `start` cells further along the roll.
+pub spec fn Marker.shows(self, offer: Offer, start: Int) -> Bool {
   @layout == offer.number
-    and @length == offer.layout.length
+    and @length == offer.layout.length + start
     and @pieces.size == offer.layout.spots.size
     and every i, placement in @pieces {
+      spot = offer.layout.spots[i]
       placement.label() == offer.layout.order.cuts[i].label
-        and placement.spot() == offer.layout.spots[i]
+        and (placement.x, placement.y, placement.turn) == (spot.x + start, spot.y, spot.turn)
     }
 }
 
 pub fn Marker.new(call: Name, offer: Offer) -> Marker {
-  claim result.call == call and result.shows(offer)
+  claim result.call == call and result.shows(offer, start: 0)
 
   pieces = List.filled_by(offer.layout.spots.size, i => {
     Label { size, garment, piece, hand } = offer.layout.order.cuts[i].label

@@ -54,7 +54,7 @@ spec fn Session.has_plans_of(self, before: Session) -> Bool {
 // only says `shortest_possible` if that's true.
 spec fn Session.bears_out(self, event: Event) -> Bool {
   match event {
-    :layout(marker) => @calls.get(marker.call) is some(call) and marker.shows(call.best())
+    :layout(marker) => @calls.get(marker.call) is some(call) and marker.shows(call.best(), start: 0)
     :resting(resting) => @calls.get(resting.call) is some(call)
       and call.rest() == resting.why
       and (if resting.why is :shortest_possible { call.is_at_shortest() })
@@ -118,11 +118,15 @@ pub fn Session.answer(edit self, request: Request) -> List<Event> {
 
   claim every event in result { @bears_out(event) }
 
-  // A layout that's on offer can always be accepted, and it's the one that the cutter gets.
+  // A layout that's on offer can be accepted from any start that keeps its pins and stripes, and
+  // always from 0. It's the one that the cutter gets, moved as a whole.
   claim if request is :accept(accept) {
-    offers = (old @calls).get(accept.call)?.offers else []
-    if offers.first_where(offer => offer.number == accept.layout) is some(offer) {
-      result is [:accepted(marker)] and marker.call == accept.call and marker.shows(offer)
+    if (old @calls).get(accept.call) is some(open)
+        and open.offers.first_where(offer => offer.number == accept.layout) is some(offer)
+        and open.can_move(offer, accept.start) {
+      result is [:accepted(marker)]
+        and marker.call == accept.call
+        and marker.shows(offer, accept.start)
     } else {
       result is [:refused(_)]
     }
@@ -165,7 +169,7 @@ fn Session.pin(edit self, pins: Pins) -> List<Event> fails Refusal {
 }
 
 fn Session.accept(edit self, accept: Accept) -> List<Event> fails Refusal {
-  offer = @find(accept.call).offer(accept.layout)
+  offer = @find(accept.call).offer_from(accept.layout, accept.start)
   @calls.swap_remove(accept.call)
   [:accepted(Marker(accept.call, offer))]
 }
