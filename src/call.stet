@@ -6,6 +6,7 @@ import ./order { Label, Order, Refusal }
 import ./placing { Spot }
 import ./plan { Plan }
 import ./search { Search }
+import ./stripes
 
 // A call keeps this many of its latest layouts for the cutter to choose from.
 const max_offers = 256
@@ -123,9 +124,10 @@ pub fn Call.offer_from(self, number: Int, start: Start) -> Offer fails Refusal {
   }
 
   moved = offer.layout.moved(start) catch stray {
-    fail Refusal {
-      reason: "a `start` of {start} would take {@plan.order.cuts[stray.cut].label} off its stripes",
-    }
+    label = @plan.order.cuts[stray.cut].label
+    next = stripes.next_start(offer.layout, start)
+    advice = if next <= max_start { "use {next}" } else { "lay this mix earlier on the roll" }
+    fail Refusal { reason: "a `start` of {start} would take {label} off its stripes, so {advice}" }
   }
 
   Offer { number, layout: Frozen.of(moved) }

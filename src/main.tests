@@ -549,11 +549,24 @@ test "a start that would take a mark off its stripes is refused" with scenarios 
     _ = layouts_for(mix(3, one_piece(front, [centre("front", `"along":[0,1]`)])))
     expect send("ann", [from("121", accept("a", 1))]) == refusal(
       "a",
-      "a `start` of 121 would take the front of garment 1 in size S off its stripes",
+      "a `start` of 121 would take the front of garment 1 in size S off its stripes, so use 123",
     )
 
     // The mark may move to the other stripe of its list.
     start = each(120, 123)
     expect cut_by(from("{start}", accept("a", 1))) == (start + 3, [(start, 0)])
+  })
+}
+
+test "a refusal never suggests a start that's past the limit" with scenarios {
+  with_server(() => {
+    (repeat, advice) = each((4, "use 2000000"), (3, "lay this mix earlier on the roll"))
+    plaid = `,"plaid":{"across":4,"along":` + "{repeat}}"
+    _ = layouts_for(mix(3, one_piece(front, [centre("front", `"along":[1]`)]), plaid))
+    expect send("ann", [from("1999999", accept("a", 1))]) == refusal(
+      "a",
+      "a `start` of 1999999 would take the front of garment 1 in size S off its stripes, "
+        + "so {advice}",
+    )
   })
 }

@@ -5,7 +5,7 @@ part proofs/stripes
 
 import ./drawing { Cell, Extent }
 import ./layout { Layout, is_listed }
-import ./order { Plaid, Target, Turn }
+import ./order { CutMark, Plaid, Target, Turn }
 import ./placing { Spot, on_cloth }
 import ./plaid { Groups }
 import ./stops { Stops }
@@ -117,6 +117,20 @@ pub fn stray_piece(groups: Groups, leader: Int, spot: Spot) -> Int? {
   }
 
   none
+}
+
+// The least start from `start` on at which the layout has all of its marks on their stripes. There
+// is one within a repeat, since it has them there at 0.
+pub fn next_start(laid: Layout, start: Int) -> Int {
+  plaid = laid.order.cloth.plaid else return start
+  var starts = places_below(plaid.along)
+  for target in laid.order.targets {
+    CutMark { cut, cell } = target.mark
+    mark = on_cloth(laid.order.cuts[cut], laid.spots[cut], cell)
+    keep_listed(edit starts, target.stripe.along, mark.x - plaid.origin.x, plaid.along)
+  }
+
+  Stops(plaid.along, starts).from(start)
 }
 
 // How far the target's mark lands from the leader's corner, give or take whole repeats.
