@@ -489,6 +489,19 @@ test "mixes are laid end to end, and one call's start does nothing to another" w
   })
 }
 
+test "cutters who accept at once each get their own start" with scenarios {
+  with_server(() => {
+    replies = simulate(only: [], () => tasks.map_index(3, i => {
+      send("cutter {i}", [squares("a"), from("{10 * i}", accept("a", 1))])
+    }))
+
+    for i, lines in replies {
+      expect json.decode<Event>(lines[lines.size - 1]) is :accepted(marker)
+        and (marker.pieces[0].x, marker.length) == (10 * i, 10 * i + 3)
+    }
+  })
+}
+
 test "an earlier layout is moved as a whole" with scenarios {
   with_server(() => {
     layouts = layouts_in(send("ann", [skirts.utf8_lossy().trim()]), "two-small")

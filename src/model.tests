@@ -94,6 +94,12 @@ pub fn broken_rule(nest: Nest, pins: [Placement], marker: Marker) -> Text? {
   none
 }
 
+// The layout as it lies once `start` cells of the roll are taken.
+pub fn moved(marker: Marker, start: Int) -> Marker {
+  pieces = marker.pieces.map(piece => Placement { ..piece, x: piece.x + start })
+  Marker { ..marker, length: marker.length + start, pieces }
+}
+
 // Every piece that the mix needs, each at the origin.
 pub fn pieces_needed(nest: Nest) -> List<Placement> {
   var needed = List<Placement>()

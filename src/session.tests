@@ -1,7 +1,9 @@
 // Plays a cutter against a session, and judges every answer by the plain model in model.tests.
 import json
 import random
-import ./model { broken_rule, fits_within, has_a_layout, pieces_needed, placement_of, plaid_under }
+import ./model {
+  broken_rule, fits_within, has_a_layout, moved, pieces_needed, placement_of, plaid_under,
+}
 import ./order { Cloth, Origin, Pattern, Plaid, Seam }
 import ./protocol { Placement }
 import ./samples { piece, random_cloth, random_mark, random_piece, random_size, stripe }
@@ -73,6 +75,35 @@ fn open_trial(edit session: Session, edit rng: random.Rng, call: Str, is_striped
   Trial { nest, markers: [first] }
 }
 
+// Accepts the trial's latest layout, in a copy of the session. That's refused just if the moved
+// layout would break a rule, and a refusal for stripes gives the next start at which it wouldn't.
+fn try_start(session: Session, trial: Trial, start: Int) {
+  var after = copy session
+  sent = trial.markers[trial.markers.size - 1]
+  events = after.ask(:accept(Accept { call: sent.call, layout: sent.layout, start }))
+  if broken_rule(trial.nest, trial.pins, moved(sent, start)) is none {
+    expect events == [Event.accepted(moved(sent, start))]
+    return
+  }
+
+  [:refused(refused)] = events else panic("a layout that breaks a rule was accepted")
+  expect after.calls[sent.call].offers == session.calls[sent.call].offers
+  if trial.pins.is_empty() {
+    var next = start
+    while broken_rule(trial.nest, [], moved(sent, next)) is not none { next += 1 }
+    expect refused.reason.ends_with("off its stripes, so use {next}")
+  } else {
+    expect refused.reason.contains("which is pinned")
+  }
+}
+
+test "a start is refused just when it would break a rule" (seed: u32) {
+  var rng = random.new(seed), session = Session()
+  trial = open_trial(edit session, edit rng, "a", is_striped: each(false, true))
+  first = each(0, rng.below(1_999_990))
+  for start in first..first + 7 { try_start(session, trial, start) }
+}
+
 test "every layout follows the spec, whatever the cutter pins" (seed: u32) {
   var rng = random.new(seed), session = Session()
   is_striped = each(false, true)
@@ -107,6 +138,7 @@ test "every layout follows the spec, whatever the cutter pins" (seed: u32) {
   }
 
   for trial in trials {
+    for start in 0..7 { try_start(session, trial, start) }
     wanted = trial.markers[rng.below(trial.markers.size)]
     events = session.ask(:accept(Accept { call: wanted.call, layout: wanted.layout }))
     if broken_rule(trial.nest, trial.pins, wanted) is some(rule) {
