@@ -115,6 +115,15 @@ pub spec fn Call.can_move(self, offer: Offer, start: Int) -> Bool {
 
 // The offer as it will be cut, `start` cells along the roll. Pins and stripes don't move with it.
 pub fn Call.offer_from(self, number: Int, start: Start) -> Offer fails Refusal {
+  claim succeeds == @offers.any(offer => offer.number == number and @can_move(offer, start))
+  claim if succeeds {
+    result.number == number
+      and keeps_pins(result.layout.spots, @plan.pins)
+      and any offer in @offers {
+        offer.number == number and result.layout.is_moved(offer.layout, start)
+      }
+  }
+
   offer = @offer(number)
   if start > 0 and @plan.pins.find_where(pin => pin is not none) is some(piece) {
     fail Refusal {

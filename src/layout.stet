@@ -107,6 +107,12 @@ pub spec fn Layout.keeps_stripes_from(self, start: Int) -> Bool {
   }
 }
 
+pub spec fn Layout.is_moved(self, before: Layout, start: Int) -> Bool {
+  @order == before.order and @length == before.length + start and every i, spot in before.spots {
+    (@spots[i].x, @spots[i].y, @spots[i].turn) == (spot.x + start, spot.y, spot.turn)
+  }
+}
+
 // The piece at this position in the order's cuts would have a mark off its stripes.
 pub data Stray { cut: Size }
 
@@ -114,9 +120,23 @@ pub data Stray { cut: Size }
 // its stripes have to be checked again.
 pub fn Layout.moved(self, start: Size) -> Layout fails Stray {
   require @length > 0
+  claim succeeds == @keeps_stripes_from(start)
+  claim if succeeds { result.is_moved(self, start) }
 
   spots = @spots.map(spot => Spot { ..spot, x: spot.x + start })
   if stray_cut(@order, spots) is some(cut) { fail Stray { cut } }
+
+  // A piece only lies on a cell if it lay `start` cells before it, so no two have come to overlap.
+  prove every i, cut in @order.cuts {
+    every x: Int, y: Int {
+      if lies_on(cut, spots[i], x, y) { lies_on(cut, @spots[i], x - start, y) }
+    }
+  }
+
+  prove every x: Int, y: Int { is_cut_once(@order.cuts, spots, x, y) } by {
+    prove is_cut_once(@order.cuts, @spots, x - start, y)
+  }
+
   Layout { order: @order, spots, length: @length + start }
 }
 

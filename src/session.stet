@@ -3,7 +3,10 @@ import cores
 import tasks
 import ./bounds
 import ./call { Call, Pin }
+import ./drawing { Cell }
+import ./layout
 import ./order { Name, Order, Refusal }
+import ./placing { place }
 import ./protocol {
   Accept, CallName, Event, Marker, Nest, Pins, Refused, Request, Resting, Started,
 }
@@ -60,6 +63,23 @@ spec fn Session.bears_out(self, event: Event) -> Bool {
       and (if resting.why is :shortest_possible { call.is_at_shortest() })
     else => true
   }
+}
+
+// As the cutter is told of them, the pieces are at their pins, on their stripes, and between the
+// start and the length.
+spec fn is_safe_to_cut(marker: Marker, open: Call, start: Int) -> Bool {
+  order = open.plan.order
+  spots = marker.pieces.map(piece => piece.spot())
+  spots.size == order.cuts.size
+    and bounds.keeps_pins(spots, open.plan.pins)
+    and (if order.cloth.plaid is some(plaid) {
+      every target in order.targets { layout.is_met(plaid, order.cuts, spots, target) }
+    })
+    and every i, cut in order.cuts {
+      every cell: Cell {
+        if cut.drawing.has(cell) { start <= place(cut, spots[i], cell).0 < marker.length }
+      }
+    }
 }
 
 spec fn sends_layout(events: [Event], name: Name) -> Bool {
@@ -130,6 +150,11 @@ pub fn Session.answer(edit self, request: Request) -> List<Event> {
     } else {
       result is [:refused(_)]
     }
+  }
+
+  // Whatever the start, cutting what was accepted spoils no garment, and no other mix.
+  claim if request is :accept(accept) and result is [:accepted(marker)] {
+    (old @calls).get(accept.call) is some(open) and is_safe_to_cut(marker, open, accept.start)
   }
 
   match request {
