@@ -88,8 +88,6 @@ pub proof fn cloth_holds_the_area(layout: Layout) {
   // Each number is that of a cell of the cloth.
   prove every a in cells {
     0 <= number_of(layout, a) < layout.length * layout.order.cloth.width
-  } by {
-    lands_inside(layout, a.piece, a.cell)
   }
 
   pigeonhole_in_range(
