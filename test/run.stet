@@ -1,8 +1,9 @@
 // Runs the built server with the largest requests, and with many cutters.
+import json { Json }
 import tasks
 import server/listener { Connection }
 import ./cutter {
-  accept, connect, max_line_size, nest, next_event, stripe, taper, wait_for, with_server,
+  Event, accept, connect, max_line_size, nest, next_event, stripe, taper, wait_for, with_server,
 }
 
 // The longest line, with 500 of the largest pieces on the widest cloth, and 4,000 seams.
@@ -24,8 +25,35 @@ fn check_largest(edit server: Connection, stripes: [Text]) {
   _ = wait_for(edit server, "resting")
   accept(edit server, second)
 
+  server.send(request + "\n")
+  check_furthest_start(edit server, has_stripes: not stripes.is_empty())
+
   server.send(request.pad_end(max_line_size + 1) + "\n")
   if next_event(edit server).event != "bye" { panic("a line over the limit was read") }
+}
+
+data Corner is Json { x: Int, y: Int, turn: Int }
+
+// Accepts the first layout of the call "large" from the greatest start, which is a whole number of
+// repeats. One less would take its marks off their stripes.
+fn check_furthest_start(edit server: Connection, has_stripes: Bool) {
+  first = wait_for(edit server, "layout")
+  accept_from = `{"op":"accept","call":"large","layout":1,"start":`
+  if has_stripes {
+    server.send(accept_from + "1999999}\n")
+    _ = wait_for(edit server, "refused")
+  }
+
+  server.send(accept_from + "2000000}\n")
+  accepted = wait_for(edit server, "accepted")
+  moved = corners_of(first).map(corner => Corner { ..corner, x: corner.x + 2_000_000 })
+  if corners_of(accepted) != moved or accepted.length != first.length + 2_000_000 {
+    panic("the layout wasn't moved as a whole")
+  }
+}
+
+fn corners_of(layout: Event) -> List<Corner> {
+  (layout.pieces else panic("the layout has no pieces")).decode<List<Corner>>()
 }
 
 // Skirt panels waste over 20% of the cloth at first, and the search has to bring that to 12%.
