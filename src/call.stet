@@ -125,7 +125,8 @@ pub fn Call.offer_from(self, number: Int, start: Start) -> Offer fails Refusal {
   }
 
   offer = @offer(number)
-  if start > 0 and @plan.pins.find_where(pin => pin is not none) is some(piece) {
+  if start == 0 { return offer }
+  if @plan.pins.find_where(pin => pin is not none) is some(piece) {
     fail Refusal {
       reason: "a `start` would move {@plan.order.cuts[piece].label}, which is pinned, "
         + "so leave `start` out, or open the mix again without pins",
