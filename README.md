@@ -28,7 +28,7 @@ it, from 0.
 |-|-|-|
 | `"op":"nest"` | `call`, `cloth`, `sizes`, and perhaps `patience` | `started`, then `layout`s |
 | `"op":"pin"` | `call`, `pieces` | `pinned`, then `layout`s that keep the pins |
-| `"op":"accept"` | `call`, `layout` (its number) | `accepted`, which ends the call |
+| `"op":"accept"` | `call`, `layout` (its number), and perhaps `start` | `accepted`, which ends the call |
 | `"op":"cancel"` | `call` | `canceled`, which ends the call |
 
 | Event | Fields |
@@ -107,6 +107,26 @@ where you want it. Layouts that disagree with a pin are withdrawn. The reply is 
 that's left, or a new one, so it may be longer than the last. Shorter ones follow from there. An empty
 list of pins wakes a search that ran out of patience.
 
+### Laying mixes end to end
+An `accept` may have a `start`, the number of cells of the roll that are already taken. The reply has
+each piece's `x` and the `length` that much greater, so that `length` can be the next mix's `start`.
+`layout` events still count from 0, and the server doesn't keep track of the roll.
+
+In the shell above, this lays the two skirts out twice, after 5 cells of soiled cloth:
+
+    cat examples/skirts.jsonl >&3; timeout 2 cat <&3
+    echo '{"op":"accept","call":"two-small","layout":2,"start":5}' >&3; head -n 1 <&3
+    cat examples/skirts.jsonl >&3; timeout 2 cat <&3
+    echo '{"op":"accept","call":"two-small","layout":2,"start":17}' >&3; head -n 1 <&3
+
+The first reply has a `length` of 17, and the second of 29. Pins and the plaid stay where they are on
+the roll, so two kinds of `start` are refused. The call stays open, with the same layouts on offer.
+- **Any but 0, if a piece is pinned.** A pinned piece never moves. Leave `start` out, or open the mix
+  again without pins.
+- **One that would take a mark off its `along` stripes.** The plaid's origin counts from the roll's 0.
+  The reason gives the next `start` that would do, if there's one within the limit, and a whole number
+  of repeats always does. For layout 1 of examples/stripes.jsonl, 29 is refused with "so use 32".
+
 ### Limits
 | | |
 |-|-|
@@ -118,6 +138,7 @@ list of pins wakes a search that ran out of patience.
 | Runs of `#` in a drawing's row or column | 16 |
 | A name | 64 bytes |
 | A pin's `x` | 2,000,000 |
+| An accept's `start` | 0 to 2,000,000 |
 | Layouts that can still be accepted | a call's latest 256 |
 
 ## How it works
@@ -142,9 +163,13 @@ src/session.stet returns. They're about requests that get an answer: a panic dro
 - A call has just the pins that it was asked for and didn't refuse. No later request or slice of the
   search changes or loses one, and a layout that agrees with the pins isn't withdrawn by them.
 - A `layout` event has the pieces and the length that were checked, of the shortest layout that its
-  own call has on offer. A layout on offer can always be accepted, and `accepted` shows that layout.
-  While a call is open, its numbers never come to mean other layouts, and the search leaves the
-  latest 256 on offer.
+  own call has on offer. While a call is open, its numbers never come to mean other layouts, and the
+  search leaves the latest 256 on offer.
+- A layout on offer can always be accepted from a `start` of 0. Another `start` is refused just if the
+  call has a pin, or if it would take a mark off its stripes.
+- `accepted` shows that layout, with each `x` and the `length` greater by `start`, and nothing else
+  changed. No piece lies before the `start` or past the `length`, pinned pieces are at their pins, and
+  marks are on their stripes. Moving it makes no pieces overlap, and no seam stop matching.
 - A layout's length has no cloth to spare at its end: some piece reaches its last cell.
 - `shortest_possible` is true: no layout that follows the rules and keeps the pins is shorter. The
   rules are those of the check below, so the stripes are kept, and the two pieces at a seam are
@@ -168,6 +193,7 @@ check, the connection would be dropped and the layout never sent.
   seams form chains and rings, are judged by a plain model that shares no geometry with the server
   (src/model.tests).
 - That a refusal for stripes names a piece at fault, and that an origin changes nothing without them.
+- That a refused `start` names a piece at fault, and that the one it suggests is the next that works.
 - That the search rests when it should.
 - That the search saves cloth, on skirts on plain cloth, and on shirts on four plaids, with and
   without pins or stripes. That it moves a striped piece to another repeat, stripe or turn.

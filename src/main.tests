@@ -583,3 +583,16 @@ test "a refusal never suggests a start that's past the limit" with scenarios {
     )
   })
 }
+
+test "the README's mixes lie end to end as it says" with scenarios {
+  with_server(() => {
+    for (start, length) in [("5", 17), ("17", 29)] {
+      _ = send("ann", [skirts.utf8_lossy().trim()])
+      expect accepted_by(from(start, accept("two-small", 2))).length == length
+    }
+
+    _ = layouts_for(striped_skirts.utf8_lossy().trim())
+    expect send("ann", [from("29", accept("a", 1))])[0].contains("so use 32")
+    expect accepted_by(from("32", accept("a", 1))).length == 32 + 188
+  })
+}
