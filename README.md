@@ -152,40 +152,41 @@ On four cores, four mixes of shirts or trousers, of 33 to 495 pieces, went from 
 the cloth to 84 to 87% in 20 seconds. Shirts on plaid went from 63 to 69% to 80 to 83%.
 
 ## What's proved, and what's tested
-The proofs start at a request that has been read from its JSON, and end at the events that
-src/session.stet returns. They're about requests that get an answer: a panic drops the connection.
+The proofs start at a request that has been read from its JSON, and end at the events that are to be
+sent. They don't rule out a crash, which would drop the connection and all of its calls.
+
+Where they say that no layout exists, or that none is shorter, they count only layouts that pass the
+check below. So on plaid, one that turns the two pieces at a seam differently doesn't count.
 
 **Proved:**
-- A call has the cloth that its `nest` asked for, each required piece and hand exactly once, and
-  nothing else, for as long as it's open. Each piece has the shape that was drawn and just the turns
-  that were permitted, and each garment has just its size's seams and stripes.
-- Laying a piece never stretches it, and flips it over only if it's a right one.
-- A call has just the pins that it was asked for and didn't refuse. No later request or slice of the
-  search changes or loses one, and a layout that agrees with the pins isn't withdrawn by them.
-- A `layout` event has the pieces and the length that were checked, of the shortest layout that its
-  own call has on offer. While a call is open, its numbers never come to mean other layouts, and the
-  search leaves the latest 256 on offer.
-- A layout on offer can always be accepted from a `start` of 0. Another `start` is refused just if the
-  call has a pin, or if it would take a mark off its stripes.
+- While a call is open, it has the cloth that you asked for, each piece and hand exactly once, and
+  nothing else. Each piece has the shape that you drew and just the turns that you allowed, and each
+  garment has just its size's seams and stripes.
+- A right piece is flipped over, and no other is. No piece is stretched.
+- A call has just the pins that you gave it, leaving out any that were refused. None is ever changed
+  or lost, and pinning doesn't withdraw a layout that agrees with the pins.
+- A `layout` event shows the shortest layout that its call has on offer, just as it was checked. While
+  the call is open, that number never means another layout. The search leaves the latest 256 on offer.
+- A layout on offer can always be accepted with a `start` of 0. Any other `start` within the limit
+  works too, unless the call has a pin or a mark would leave its stripes. Then it's refused.
 - `accepted` shows that layout, with each `x` and the `length` greater by `start`, and nothing else
-  changed. No piece lies before the `start` or past the `length`, pinned pieces are at their pins, and
-  marks are on their stripes. Moving it makes no pieces overlap, and no seam stop matching.
-- A layout's length has no cloth to spare at its end: some piece reaches its last cell.
-- `shortest_possible` is true: no layout that follows the rules and keeps the pins is shorter. The
-  rules are those of the check below, so the stripes are kept, and the two pieces at a seam are
-  turned alike.
+  changed. No piece lies before the `start` or past the `length`. Pinned pieces are still at their
+  pins, marks are on their stripes, seams match, and nothing overlaps.
+- A layout has no cloth to spare at its end: some piece reaches the last cell of its length.
+- If you're told `shortest_possible`, no layout with your stripes and pins is shorter.
 - Pins on an open call are only refused if no layout has them all, or if one passes the limit on `x`.
-- A mix whose pieces could be listed is only refused if it has no layout, its name is in use, or
-  there's no room for another call. That a well-formed mix can be listed is only tested.
+- A mix that passes the checks on its names, drawings, marks and limits is only refused if it has no
+  layout, its call's name is in use, or there's no room for another call. That every well-formed mix
+  passes those checks is only tested.
 - No call is opened with an origin, a stripe's list or a number of stripes that's outside its limits.
 - A request changes only the call that it names, and a refused one changes nothing. The search never
   ends a call.
 
 **Checked on every layout,** by a check that's proved not to miss a fault or be skipped: each piece
 has one spot and a permitted turn, none overlaps another or leaves the cloth or the stated length,
-seams match, each mark is on a stripe that was listed for it, pinned pieces are at their pins, and
-it's shorter than the call's other offers. The search itself isn't proved. If it ever failed the
-check, the connection would be dropped and the layout never sent.
+seams match and have their two pieces turned alike, each mark is on a stripe that was listed for it,
+pinned pieces are at their pins, and it's shorter than the call's other offers. The search itself
+isn't proved. If it ever failed the check, the connection would be dropped and the layout never sent.
 
 **Only tested:**
 - That the first layout and the search's layouts pass the check, and that a mix or a pin with no
@@ -194,10 +195,13 @@ check, the connection would be dropped and the layout never sent.
   (src/model.tests).
 - That a refusal for stripes names a piece at fault, and that an origin changes nothing without them.
 - That a refused `start` names a piece at fault, and that the one it suggests is the next that works.
-- That the search rests when it should.
+- That the search rests when it should. It often can't tell that a layout is the shortest, and then
+  only `patience` makes it rest.
 - That the search saves cloth, on skirts on plain cloth, and on shirts on four plaids, with and
-  without pins or stripes. That it moves a striped piece to another repeat, stripe or turn.
-- The JSON and its defaults, the limits, and the connections: that each keeps its session and sends
-  its events in order, its timeouts, and a shutdown.
+  without pins or stripes. That it moves a striped piece to another repeat, stripe or turn. It
+  can miss a much shorter layout, so only `shortest_possible` tells you that there's none.
+- Reading and writing the JSON, its defaults, and the other limits, including those on `start` and
+  on a pin's `x`.
+- That a connection keeps its calls and sends its events in order, its timeouts, and a shutdown.
 - That cutters keep their open calls when memory runs short. src/memory.stet sets memory aside by
   estimates, which test/memory.stet tries with 1 GB.
