@@ -3,7 +3,9 @@ import json
 import tasks
 import server/scenarios { checkpoint, close, send_sigterm, wait, write_bytes, write_bytes_until }
 import ./model
-import ./protocol { Event, Marker, Placement }
+import ./order { Cloth, Pattern, Piece }
+import ./protocol { Event, Marker, Nest, Placement, Request }
+import ./samples { panel }
 
 fn with_server(scenario: fn()) {
   scenarios.run(main, settings: ["--listen", "127.0.0.1:8090"], scenario)
@@ -237,6 +239,43 @@ test "a cutter who stops reading for a minute is disconnected" with scenarios {
     (stall, is_dropped) = each((50s, false), (70s, true))
     wait(stall)
     expect write_bytes("ann", "", 1s).is_closed() == is_dropped
+  })
+}
+
+// The call "c", for one size and with no `patience`.
+fn nest_of(cloth: Cloth, pieces: [Piece], count: Int = 1) -> Text {
+  sizes: List<Pattern> = [Pattern { name: "S", count, pieces: copy pieces }]
+  json.encode(Request.nest(Nest { call: "c", cloth, sizes, patience: none }))
+}
+
+// Two of this mix's layouts are more than the network holds.
+fn many_panels() -> Text {
+  a = Piece { ..panel("a", 30, 37, 24, is_at_start: true), pair: true, turns: [0, 180] }
+  nest_of(Cloth { width: 150 }, [a], count: 250)
+}
+
+// The lines that have arrived in full.
+fn whole_lines(bytes: [u8]) -> List<Text> {
+  end = bytes.find_last('\n') else return []
+  bytes[..end].utf8_lossy().lines().map(line => copy line)
+}
+
+test "a cutter who reads nothing for two minutes can still accept a layout" with scenarios {
+  with_server(() => {
+    _ = write_bytes("ann", many_panels() + "\n", 0s)
+    wait(2m)
+    backlog = write_bytes_until("ann", "", 10s, reply => reply.contains(`"layout":4`))
+    expect not backlog.is_closed()
+
+    lines = whole_lines(backlog.bytes())
+    expect lines[0].starts_with(`{"event":"started"`)
+    layouts = layouts_in(lines, "c")
+    expect layouts.map(marker => marker.layout) == List.filled_by(lines.size - 1, i => i + 1)
+    for i in 1..layouts.size { expect layouts[i].length < layouts[i - 1].length }
+
+    latest = layouts[layouts.size - 1]
+    rest = write_bytes("ann", accept("c", latest.layout) + "\n", 1s)
+    expect whole_lines(rest.bytes()).last() == json.encode(Event.accepted(latest))
   })
 }
 

@@ -54,6 +54,16 @@ fn taper(name: Str, length: Int, width: Int, end_width: Int) -> Piece {
   Piece { name, rows, pair: true, turns: [0, 180] }
 }
 
+// A panel whose last `slope` rows narrow to a point at its start, or else at its end.
+pub fn panel(name: Str, length: Int, width: Int, slope: Int, is_at_start: Bool) -> Piece {
+  rows = List.filled_by(width, y => {
+    cells = "#".repeat(min(length, (length * (width - y)).ceil_div(slope)))
+    if is_at_start { cells.pad_end(length, '.') } else { cells.pad_start(length, '.') }
+  })
+
+  Piece { name, rows }
+}
+
 // Six shirts. Seams tie all eight pieces of each into one group.
 pub fn plaid_shirts(width: Int, along: Int, across: Int, stripes: [Stripe] = []) -> Order {
   pieces = [
