@@ -1,5 +1,6 @@
 // These tests run the real main on a simulated network and clock.
 import json
+import net
 import tasks
 import server/scenarios { checkpoint, close, send_sigterm, wait, write_bytes, write_bytes_until }
 import ./model
@@ -276,6 +277,82 @@ test "a cutter who reads nothing for two minutes can still accept a layout" with
     latest = layouts[layouts.size - 1]
     rest = write_bytes("ann", accept("c", latest.layout) + "\n", 1s)
     expect whole_lines(rest.bytes()).last() == json.encode(Event.accepted(latest))
+  })
+}
+
+// A connection that only reads when it's told to, whereas `write_bytes` reads what has arrived.
+type Cutter { socket: net.Conn, received: List<u8> = [] }
+
+fn Cutter.new() -> Cutter { Cutter { socket: net.connect("127.0.0.1", 8090) } }
+
+fn Cutter.write(self, line: Str) { expect Net.write(@socket, "{line}\n") is :sent }
+
+// Reads until the server has no more to send. Returns false if the connection has ended.
+fn Cutter.catch_up(edit self) -> Bool {
+  loop {
+    outcome = tasks.limit_waits(100ms, () => Net.read(@socket, edit @received, 1 << 20))
+    if outcome is not :ok(_) { return outcome is :timed_out }
+  }
+}
+
+// A layout of this call is more than the network holds. It rests at once, so its replies don't
+// depend on timing.
+fn large_call(call: Str) -> Text {
+  cuffs(call, 200).replace(`"S"`, `"` + "S".repeat(64) + `"`).replace("cuff", "cuff".repeat(16))
+}
+
+type Slot = Int where 0 <= it <= 1
+type Minutes = Int where 0 <= it <= 30
+type Act = open(Slot) | pin(Slot) | accept(Slot) | cancel(Slot) | read
+
+fn Act.line(self) -> Text? {
+  match self {
+    :open(slot) => large_call("{slot}")
+    :pin(slot) => `{"op":"pin","call":"` + "{slot}" + `","pieces":[]}`
+    :accept(slot) => accept("{slot}", 1)
+    :cancel(slot) => cancel("{slot}")
+    :read => none
+  }
+}
+
+test "a cutter with an open call gets the same replies, however long they leave them unread" (
+  steps: [(Act, Minutes); 5],
+) with scenarios {
+  with_server(() => {
+    var slow = Cutter(), prompt = Cutter()
+    slow.write(large_call("kept"))
+    prompt.write(large_call("kept"))
+    for (act, minutes) in steps {
+      expect prompt.catch_up()
+      wait(1m * minutes)
+      if act.line() is some(line) {
+        slow.write(line)
+        prompt.write(line)
+      } else {
+        expect slow.catch_up()
+      }
+    }
+
+    slow.write(accept("kept", 1))
+    prompt.write(accept("kept", 1))
+    expect slow.catch_up() and prompt.catch_up()
+    expect slow.received == prompt.received
+    expect whole_lines(slow.received).last()?.starts_with(`{"event":"accepted"`) == true
+  })
+}
+
+test "a cutter who isn't reading holds up neither another cutter nor a shutdown" with scenarios {
+  with_server(() => {
+    _ = write_bytes("ann", many_panels() + "\n", 0s)
+
+    // A search that went on would keep the simulated clock from ever getting through the hour.
+    wait(each(5s, 1h))
+    expect send("bo", [cuffs("a", 1)]).size == 3
+    since = checkpoint()
+    send_sigterm()
+    expect since.exit_codes() == [0]
+    expect checkpoint().at - since.at < 1000
+    expect send("bo", []) == [`{"event":"bye","reason":"the server is shutting down"}`]
   })
 }
 
