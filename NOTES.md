@@ -25,6 +25,8 @@
 10. No piece of an accepted layout lies before the `start` that I gave, or past the length that I'm
     told.
 11. An accept with no `start`, or a `start` of 0, gets the layout just as it was sent.
+12. I don't lose an open call by pausing in my reading. When I read again, I get whole lines, in
+    order. Meanwhile the server's memory doesn't keep growing, and no other cutter waits for me.
 
 ## Other rules
 - The two pieces at a marked seam are turned the same way, or an uneven plaid would run opposite ways
@@ -56,8 +58,9 @@
 - If one pin in a request is refused, they all are. Pinning a piece again at its pin does nothing.
 - No layout from before a request is sent after that request's reply.
 - A call's name is free again once it has been accepted or canceled.
-- A connection with no open call is closed after 10 idle minutes. One with an open call never is.
-- A cutter who stalls for a minute partway through a line, or in reading, is disconnected.
+- While a cutter isn't reading, their connection's searches and requests wait, once the network is
+  full.
 - A server that's short of memory refuses new calls, and goes on with the open ones. Calls get about
   half of its memory, and a new one needs 8 MB and 32 times the size of its line to be free.
-- A shutdown ends open calls with a `bye`.
+- A shutdown ends open calls with a `bye`. It waits 2 seconds at most for a cutter who isn't reading,
+  and one who is too far behind is reset without it.

@@ -127,6 +127,25 @@ the roll, so two kinds of `start` are refused. The call stays open, with the sam
   The reason gives the next `start` that would do, if there's one within the limit, and a whole number
   of repeats always does. For layout 1 of examples/stripes.jsonl, 29 is refused with "so use 32".
 
+### What ends a connection
+With a call open, you may be silent, or leave your layouts unread, for as long as you like. The search
+waits for you. This is all that ends a connection, and its calls with it:
+
+| | You get a `bye` |
+|-|-|
+| You close it, or just your sending side, or the network fails | no |
+| You send a line that isn't a JSON object with an `op` | yes |
+| You send a line over 4 MiB | yes |
+| You stall for a minute partway through a line | yes |
+| You go on sending without reading, until the server has had no room for more for a minute. It holds 64 MiB, or much less if it's short of memory | no |
+| With no open call, you leave replies unread for a minute, once they've filled the network | no |
+| With no open call, you're silent for 10 minutes | yes |
+| The server is full when you connect. While it's full, you may also lose your place by taking over 5 seconds to send a first line, or over a minute for each 16 KB of a later one | yes |
+| The server is short of memory while your line is arriving slowly | yes |
+| Your first line begins as HTTP, TLS or STUN does | no |
+| The server shuts down | yes, unless you're too far behind in reading |
+| The server crashes, or your connection takes over 512 MiB, or 10 seconds of work without a break | no |
+
 ### Limits
 | | |
 |-|-|
@@ -203,5 +222,7 @@ isn't proved. If it ever failed the check, the connection would be dropped and t
 - Reading and writing the JSON, its defaults, and the other limits, including those on `start` and
   on a pin's `x`.
 - That a connection keeps its calls and sends its events in order, its timeouts, and a shutdown.
+  That a cutter who leaves replies unread gets the same ones as a cutter who doesn't. slow/pause.stet
+  tries a pause, and sending without reading, on a real network.
 - That cutters keep their open calls when memory runs short. src/memory.stet sets memory aside by
   estimates, which test/memory.stet tries with 1 GB.

@@ -232,11 +232,10 @@ test "a cutter who stalls partway through a line is disconnected" with scenarios
   })
 }
 
-test "a cutter who stops reading for a minute is disconnected" with scenarios {
+test "a cutter with no open call who stops reading for a minute is disconnected" with scenarios {
   with_server(() => {
-    // The replies are several times what the network holds.
-    requests = List.filled_by(8, i => cuffs("{i}", 250) + "\n").join("")
-    _ = write_bytes("ann", requests, 0s)
+    _ = send("ann", [large_call("a")])
+    _ = write_bytes("ann", accept("a", 1) + "\n", 0s)
     (stall, is_dropped) = each((50s, false), (70s, true))
     wait(stall)
     expect write_bytes("ann", "", 1s).is_closed() == is_dropped
@@ -262,6 +261,7 @@ fn whole_lines(bytes: [u8]) -> List<Text> {
 }
 
 test "a cutter who reads nothing for two minutes can still accept a layout" with scenarios {
+  set_time_limit(120s)
   with_server(() => {
     _ = write_bytes("ann", many_panels() + "\n", 0s)
     wait(2m)
@@ -341,6 +341,20 @@ test "a cutter with an open call gets the same replies, however long they leave 
   })
 }
 
+// slow/pause.stet tries the other input that can't be taken in: more requests than the server
+// holds.
+test "a cutter who has closed their side and isn't reading is disconnected" with scenarios {
+  with_server(() => {
+    var ann = Cutter()
+    ann.write(large_call("a"))
+    Net.shutdown(ann.socket)
+    (stall, has_it_all) = each((50s, true), (70s, false))
+    wait(stall)
+    expect not ann.catch_up()
+    expect ann.received.contains("resting") == has_it_all
+  })
+}
+
 test "a cutter who isn't reading holds up neither another cutter nor a shutdown" with scenarios {
   with_server(() => {
     _ = write_bytes("ann", many_panels() + "\n", 0s)
@@ -353,6 +367,22 @@ test "a cutter who isn't reading holds up neither another cutter nor a shutdown"
     expect since.exit_codes() == [0]
     expect checkpoint().at - since.at < 1000
     expect send("bo", []) == [`{"event":"bye","reason":"the server is shutting down"}`]
+  })
+}
+
+test "a cutter who starts to read as the server shuts down gets the rest, and a `bye`"
+    with scenarios {
+  with_server(() => {
+    var ann = Cutter()
+    ann.write(large_call("a"))
+    wait(2m)
+    _ = tasks.all(() => {
+      wait(200ms)
+      _ = ann.catch_up()
+    }, send_sigterm)
+
+    expect whole_lines(ann.received).map(line => json.decode<Event>(line))
+      is [:started(_), :layout(_), :resting(_), :bye(_)]
   })
 }
 

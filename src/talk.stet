@@ -19,11 +19,15 @@ fn memory_to_open(line: [u8]) -> Size { (8 << 20) + 32 * line.size }
 // How long a connection may be silent while it has no open call.
 const idle_timeout = 10m
 
+// How long a cutter may stall partway through a line, or leave replies unread if they have no open
+// call or can't stop sending.
+const stall_timeout = 60s
+
 const never_woken = tasks.Notify.new()
 
 pub const options: listener.Options = listener.Options {
   shutdown_timeout: 4s,
-  read_timeout: 60s,
+  read_timeout: stall_timeout,
   files_per_connection: 0,
   // This holds 16 calls of real garments on a fine grid. Past it, `answer` refuses new calls before
   // memory runs out.
@@ -52,9 +56,38 @@ pub fn handle_connection(edit connection: listener.Connection) {
 
     room_to_search = memory.set_aside(session.memory_to_search())
 
-    // A cutter may send all of their calls before reading anything.
-    lines = events.map(event => event.line()).join("")
-    connection.send_while_reading(lines, max_calls * max_line_size)
+    // The search waits for the send, so layouts don't pile up while a cutter isn't reading.
+    connection.write_timeout = if session.has_calls() { forever } else { stall_timeout }
+    send(edit connection, events.map(event => event.line()).join(""))
+  }
+}
+
+// A cutter may send all of their calls before reading anything, so this reads while it waits.
+fn send(edit connection: listener.Connection, lines: Str) {
+  socket = connection.socket
+  tasks.cancel_when(
+    () => connection.send_while_reading(lines, max_calls * max_line_size),
+    () => {
+      _ = tasks.race(() => wait_for_deadlock(socket), () => wait_for_stall_in_shutdown(socket))
+    },
+  )
+}
+
+// Once no more requests can be held, a cutter who only reads after sending would wait forever for
+// the server, and the server for them.
+fn wait_for_deadlock(socket: net.ConnId) {
+  var blocked = 0s
+  while blocked < stall_timeout and tasks.sleep(5s) is :woke {
+    blocked = if Net.peek(socket) is :has_input { blocked + 5s } else { 0s }
+  }
+}
+
+// A shutdown only waits for a cutter who is reading.
+fn wait_for_stall_in_shutdown(socket: net.ConnId) {
+  _ = Signal.wait_for_term()
+  loop {
+    unread = Net.unacked_bytes(socket)
+    if tasks.sleep(500ms) is not :woke or Net.unacked_bytes(socket) == unread { return }
   }
 }
 
