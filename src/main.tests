@@ -612,6 +612,60 @@ test "an accepted layout is moved along the roll by its start" with scenarios {
   })
 }
 
+const blank = "that line is blank"
+const not_utf8 = "that line isn't UTF-8"
+const not_json = "that line isn't JSON"
+const no_op = "that line isn't an object with an `op`"
+
+// Lines that aren't requests, each with the reason that it gets.
+fn stray_lines() -> List<(List<u8>, Text)> {
+  latin1_name: List<u8> = ['"', 'G', 'r', 0xf6, 0xdf, 'e', '"']
+  [
+    ([], blank),
+    (copy "  ".bytes, blank),
+    (squares("d").bytes.replace(`"S"`, latin1_name), not_utf8),
+    (copy from("007", accept("c", 1)).bytes, not_json),
+    (copy `{"call":"c"}`.bytes, no_op),
+    (copy "[1]".bytes, no_op),
+  ]
+}
+
+fn refusal_without_call(reason: Str) -> Text { `{"event":"refused","reason":"` + reason + "\"}\n" }
+
+fn bye(reason: Str) -> Text { `{"event":"bye","reason":"` + reason + "\"}\n" }
+
+test "a stray line is refused while a call is open, and changes nothing" with scenarios {
+  with_server(() => {
+    _ = send("ann", [squares("c")])
+    for (line, reason) in stray_lines() {
+      reply = write_bytes("ann", concat([line, "\n"]), 1s)
+      expect reply.bytes() == refusal_without_call(reason) and not reply.is_closed()
+    }
+
+    expect cut_by(from("7", accept("c", 1))) == (10, [(7, 0)])
+    reply = write_bytes("ann", "\n", 1s)
+    expect reply.bytes() == bye(blank) and reply.is_closed()
+  })
+}
+
+test "a stray line ends a connection with no open call, and the `bye` says why" with scenarios {
+  with_server(() => {
+    for i, (line, reason) in stray_lines() {
+      reply = write_bytes("cutter {i}", concat([line, "\n", squares("c"), "\n"]), 1s)
+      expect reply.bytes() == bye(reason) and reply.is_closed()
+    }
+  })
+}
+
+test "only a line over 4 MiB ends a connection with an open call" with scenarios {
+  with_server(() => {
+    _ = send("ann", [squares("c")])
+    expect write_bytes("ann", " ".repeat(4 << 20) + "\n", 1s).bytes() == refusal_without_call(blank)
+    reply = write_bytes("ann", " ".repeat((4 << 20) + 1) + "\n", 1s)
+    expect reply.bytes() == bye("a line has at most 4194304 bytes") and reply.is_closed()
+  })
+}
+
 test "a start is from 0 to 2,000,000, and is 0 if it's left out" with scenarios {
   with_server(() => {
     _ = send("ann", [squares("a"), squares("b"), squares("c")])
