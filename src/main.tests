@@ -1,6 +1,7 @@
 // These tests run the real main on a simulated network and clock.
 import json
 import net
+import random
 import tasks
 import server/scenarios { checkpoint, close, send_sigterm, wait, write_bytes, write_bytes_until }
 import ./model
@@ -654,6 +655,36 @@ test "a stray line ends a connection with no open call, and the `bye` says why" 
       reply = write_bytes("cutter {i}", concat([line, "\n", squares("c"), "\n"]), 1s)
       expect reply.bytes() == bye(reason) and reply.is_closed()
     }
+  })
+}
+
+// What a stray line is made from. Neither request names an open call.
+const line_starts: List<Text> = [
+  "",
+  `{"op":"accept","call":"b","layout":9,"start":0}`,
+  `{"op":"nest","call":"b","cloth":{"width":1},"sizes":[]}`,
+  "GET / HTTP/1.1\r",
+  "Host: localhost",
+  "\u{16}\u{3}\u{1}",
+]
+
+test "no line within the limit costs a cutter a call, or stops its search" (
+  damage: List<u8>,
+  seed: u32,
+) with scenarios {
+  var rng = random.new(seed)
+  lines = line_starts.map(line => {
+    at = rng.between(0, line.size)
+    rest = line.bytes[rng.between(at, line.size)..]
+    concat([line.bytes[..at], damage.filter(byte => byte != '\n'), rest, "\n", line, "\n"])
+  })
+
+  with_server(() => {
+    reply = write_bytes("ann", concat([bars("a"), "\n", lines.flat_map(line => line)]), 1s)
+    events = whole_lines(reply.bytes()).map(line => json.decode<Event>(line))
+    expect events.count(event => event is :refused(_)) == 2 * lines.size
+    expect events is [:started(_), :layout(_), .., :layout(_), :resting(_)]
+    expect accepted_by(accept("a", 2)).length == 6
   })
 }
 
