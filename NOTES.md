@@ -27,6 +27,7 @@
 11. An accept with no `start`, or a `start` of 0, gets the layout just as it was sent.
 12. I don't lose an open call by pausing in my reading. When I read again, I get whole lines, in
     order. Meanwhile the server's memory doesn't keep growing, and no other cutter waits for me.
+13. I don't lose an open call by sending a stray line that's within the limit.
 
 ## Other rules
 - The two pieces at a marked seam are turned the same way, or an uneven plaid would run opposite ways
@@ -51,8 +52,9 @@
   connections don't wait, so a large mix can have its own.
 - A size with garments but no pieces is accepted, and adds nothing to the layout.
 - A misspelled or unknown field is refused, so that a slip such as `piar` can't lose a piece.
-- A line that isn't a JSON object with an `op`, even a blank one, closes the connection. So does
-  one that's over the limit. Any other mistake is refused, even in `op` itself.
+- A line is blank if it has only white space, which includes a no-break space.
+- Any mistake in a JSON object that has an `op` is refused, even one in `op` itself, and even with no
+  open call.
 - A size may have a count of 0, but a mix needs at least one piece. Such a size's marks aren't looked
   up, in its seams or its stripes, but its stripes' lists still have to be well formed.
 - If one pin in a request is refused, they all are. Pinning a piece again at its pin does nothing.

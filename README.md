@@ -40,6 +40,10 @@ it, from 0.
 | `"event":"refused"` | `reason`, and `call` if the request named one. Nothing has changed |
 | `"event":"bye"` | `reason`. The connection then closes |
 
+A line that isn't a JSON object with an `op` is a stray line. While you have a call open, it's `refused`
+with no `call`, and the searches go on. Otherwise it gets a `bye`. The `reason` is the first of these
+that applies: the line is blank, isn't UTF-8, isn't JSON, or isn't an object with an `op`.
+
 ### Opening a call
 This is examples/skirts.jsonl, spread over several lines:
 ```json
@@ -134,10 +138,10 @@ waits for you. This is all that ends a connection, and its calls with it:
 | | You get a `bye` |
 |-|-|
 | You close it, or just your sending side, or the network fails | no |
-| You send a line that isn't a JSON object with an `op` | yes |
 | You send a line over 4 MiB | yes |
 | You stall for a minute partway through a line | yes |
 | You go on sending without reading, until the server has had no room for more for a minute. It holds 64 MiB, or much less if it's short of memory | no |
+| With no open call, you send a stray line | yes |
 | With no open call, you leave replies unread for a minute, once they've filled the network | no |
 | With no open call, you're silent for 10 minutes | yes |
 | The server is full when you connect. While it's full, you may also lose your place by taking over 5 seconds to send a first line, or over a minute for each 16 KB of a later one | yes |
@@ -219,6 +223,7 @@ isn't proved. If it ever failed the check, the connection would be dropped and t
 - That the search saves cloth, on skirts on plain cloth, and on shirts on four plaids, with and
   without pins or stripes. That it moves a striped piece to another repeat, stripe or turn. It
   can miss a much shorter layout, so only `shortest_possible` tells you that there's none.
+- That a stray line costs no call, and gets the right reason.
 - Reading and writing the JSON, its defaults, and the other limits, including those on `start` and
   on a pin's `x`.
 - That a connection keeps its calls and sends its events in order, its timeouts, and a shutdown.

@@ -219,8 +219,9 @@ test "a mistake in `op` or `call` doesn't cost the cutter their open calls" with
 
 test "a line of some other protocol closes the connection" with scenarios {
   with_server(() => {
-    reply = write_bytes("ann", "{each("HELO", "", "[]", `{"call":"a"}`)}\n{cuffs("a", 1)}\n", 1s)
-    expect reply.bytes() == `{"event":"bye","reason":"that line isn't a request"}` + "\n"
+    (line, reason) = each(("HELO", not_json), ("", blank), ("[]", no_op), (`{"call":"a"}`, no_op))
+    reply = write_bytes("ann", "{line}\n{cuffs("a", 1)}\n", 1s)
+    expect reply.bytes() == bye(reason)
     expect reply.is_closed()
   })
 }

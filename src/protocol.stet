@@ -86,8 +86,15 @@ pub data Bye { reason: Text }
 
 pub fn Event.line(self) -> Text { "{json.encode(self)}\n" }
 
-// Why a line isn't a request: it's a mistaken one, or the client speaks some other protocol.
-pub type BadLine = mistaken(Refused) | foreign
+// Why a line isn't a request: it's a mistaken one, or it's not even a JSON object with an `op`.
+pub type BadLine = mistaken(Refused) | stray(Stray)
+
+pub table Stray | reason: Str {
+  blank         | "that line is blank"
+  not_utf8      | "that line isn't UTF-8"
+  not_json      | "that line isn't JSON"
+  no_op         | "that line isn't an object with an `op`"
+}
 
 // What can be told of a request, however mistaken the rest of it is.
 pub data Envelope { call: Name?, is_nest: Bool }
@@ -95,8 +102,10 @@ pub data Envelope { call: Name?, is_nest: Bool }
 // Fails unless the line is a JSON object with an `op`. It looks at one field at a time, so it takes
 // little memory, whatever the line holds.
 pub fn read_envelope(line: [u8]) -> Envelope fails BadLine {
-  object = json.decode<json.RawJson>(line) catch _ { fail BadLine.foreign }
-  if not object.text().starts_with("\{") { fail BadLine.foreign }
+  text = line.utf8() else fail BadLine.stray(:not_utf8)
+  if text.is_blank() { fail BadLine.stray(:blank) }
+  object = json.decode<json.RawJson>(text) catch _ { fail BadLine.stray(:not_json) }
+  if not object.text().starts_with("\{") { fail BadLine.stray(:no_op) }
 
   var fields = json.Parts.of(object.text()), has_op = false
   var envelope = Envelope { call: none, is_nest: false }
@@ -108,7 +117,7 @@ pub fn read_envelope(line: [u8]) -> Envelope fails BadLine {
     }
   }
 
-  if not has_op { fail BadLine.foreign }
+  if not has_op { fail BadLine.stray(:no_op) }
   envelope
 }
 

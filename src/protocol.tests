@@ -9,7 +9,7 @@ fn is_read(field: Str, was: Str, value: Str) -> Bool {
   before = `"` + field + `":` + was
   if not sample.contains(before) { panic("the sample has no {before}") }
   _ = parse_request(sample.replace(before, `"` + field + `":` + value)) catch bad {
-    if bad is :foreign { panic("a mistake would close the connection") }
+    if bad is :stray(_) { panic("a mistake was taken for a stray line") }
     return false
   }
 
@@ -63,15 +63,31 @@ fn odd_value(edit rng: random.Rng) -> Text {
   values[rng.below(values.size)]
 }
 
-fn is_foreign(line: Str) -> Bool {
-  _ = parse_request(line) catch bad { return bad is :foreign }
-  false
+fn stray_kind(line: [u8]) -> Stray? {
+  _ = parse_request(line) catch bad {
+    if bad is :stray(stray) { return stray }
+  }
+
+  none
 }
 
-test "a JSON object closes the connection just when it has no `op`" (seed: u32) {
+test stray_kind {
+  " \t\r"                             => :blank
+  [0xa0]                              => :not_utf8
+  concat([`{"op":007,"a":"`, [0xf6]]) => :not_utf8
+  concat([`{"a":"`, [0xf6], `"}`])    => :not_utf8
+  "\u{a0}"                            => :blank
+  `{"call":007}`                      => :not_json
+  `{"op":"cancel","call":"a"} x`      => :not_json
+  `"op"`                              => :no_op
+  `[{"op":"nest"}]`                   => :no_op
+  ` {"op":7} `                        => none
+}
+
+test "a JSON object is a stray line just when it has no `op`" (seed: u32) {
   var rng = random.new(seed)
   fields: List<Text> = ["op", "call", "layout", "sizes", "", `\ud800`]
   names = List.filled_by(rng.below(5), _ => fields[rng.below(fields.size)])
   line = " \{ " + names.map(name => `"` + name + `":` + odd_value(edit rng)).join(" , ") + " } "
-  expect is_foreign(line) == not names.has("op")
+  expect stray_kind(line) == if names.has("op") { none } else { Stray.no_op }
 }

@@ -49,7 +49,13 @@ pub fn handle_connection(edit connection: listener.Connection) {
       session.advance() else fail listener.EndReason.draining
     } else {
       answer(edit session, connection.read_line(max_line_size)) catch BadLine(bad) {
-        :mistaken(refused) = bad else return connection.send(bye("that line isn't a request"))
+        refused = match bad {
+          :mistaken(mistake) => mistake
+          :stray(stray) if session.has_calls() => Refused { call: none, reason: stray.reason }
+          // The client has nothing to lose, and may speak some other protocol.
+          :stray(stray) => return connection.send(bye(stray.reason))
+        }
+
         [Event.refused(refused)]
       }
     }
