@@ -1,12 +1,7 @@
 # Notes
 
 ## Open questions
-- **May a `start` move a pinned piece, along with the rest of its layout?** No. The ticket moves
-  every piece and doesn't mention pins, so rule 6 stands: a call with a pin is refused any `start`
-  but 0. If a pin is only meant to hold a piece's place within its layout, that refusal can go.
-- **May a `start` take a mark off its stripes?** No. The ticket doesn't mention stripes, so rule 5
-  stands, and such a `start` is refused. That takes the plaid's origin to count from the roll's 0,
-  and not from the `start`.
+None.
 
 ## Rules that must always hold
 1. Every piece that I asked for is in the layout exactly once, and nothing else is.
@@ -16,7 +11,7 @@
 5. The two marks of a seam land on the same point of the plaid, and each mark that I put on a stripe
    is on one that I listed for it. That goes for every layout, even the first, and for one that's
    accepted further along the roll.
-6. A piece that I pinned never moves.
+6. A piece that I pinned never moves, even by a `start`.
 7. Until I pin something, each layout is shorter than the last, and the one that I accept is the one
    that I get, moved as a whole by my `start`. No piece turns, or shifts against another.
 8. If I'm told `shortest_possible`, no layout with my stripes and pins is shorter.
@@ -37,6 +32,8 @@
   other direction a repeat of 1.
 - A turn in which a piece can't meet its stripes isn't used. If that leaves no layout, the refusal
   names the piece of a stripe that can't be kept along with those that are listed before it.
+- Pins and the plaid's origin count from the roll's 0, and not from a `start`. So a call with a pin is
+  refused any `start` but 0, and a `start` that would take a mark off its stripes is refused too.
 - An origin has both an `x` and a `y`. One that's off the plaid's repeat is refused, even in a mix
   with no stripes.
 - A `start` needn't be a whole number of repeats, so long as each mark lands on a stripe that's listed
