@@ -828,3 +828,26 @@ test "the README's mixes lie end to end as it says" with scenarios {
     expect accepted_by(from("32", accept("a", 1))).length == 32 + 188
   })
 }
+
+// Sends the lines, and returns the last layout once one has this length. A slice of search takes a
+// simulated millisecond, and about ten real ones, so this waits for 3 of the 10 seconds allowed.
+fn layout_of_length(length: Int, lines: [Text]) -> Marker {
+  requests = lines.map(line => "{line}\n").join("")
+  wanted = `"length":` + "{length},"
+  reply = write_bytes_until("ann", requests, 300ms, sent => sent.contains(wanted))
+  last = layouts_in(whole_lines(reply.bytes()), "c").last() else panic("there's no layout")
+  expect last.length == length
+  last
+}
+
+test "two panels each go to their own edge of the cloth, if that saves some" with scenarios {
+  a = panel("a", 30, 37, 24, is_at_start: true)
+  b = panel("b", 25, 50, 26, is_at_start: false)
+  pair = `{"op":"nest","call":"c","cloth":{"width":3},"sizes":[{"name":"S","count":1,`
+    + `"pieces":[{"name":"p","pair":true,"turns":[270],"rows":["..#","##.","###"]}]}]}`
+  (request, length) = each((nest_of(Cloth { width: 75 }, [a, b]), 40), (pair, 4))
+  with_server(() => {
+    :nest(nest) = protocol.parse_request(request) else panic("that isn't a nest")
+    expect model.broken_rule(nest, [], layout_of_length(length, [request])) is none
+  })
+}
