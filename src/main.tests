@@ -5,9 +5,9 @@ import random
 import tasks
 import server/scenarios { checkpoint, close, send_sigterm, wait, write_bytes, write_bytes_until }
 import ./model
-import ./order { Cloth, Pattern, Piece }
-import ./protocol { Event, Marker, Nest, Placement, Request }
-import ./samples { panel }
+import ./order { Cloth, Pattern, Piece, Plaid, Stripe }
+import ./protocol { Event, Marker, Nest, Placement, Request, Resting }
+import ./samples { mark, panel, stripe }
 
 fn with_server(scenario: fn()) {
   scenarios.run(main, settings: ["--listen", "127.0.0.1:8090"], scenario)
@@ -245,8 +245,8 @@ test "a cutter with no open call who stops reading for a minute is disconnected"
 }
 
 // The call "c", for one size and with no `patience`.
-fn nest_of(cloth: Cloth, pieces: [Piece], count: Int = 1) -> Text {
-  sizes: List<Pattern> = [Pattern { name: "S", count, pieces: copy pieces }]
+fn nest_of(cloth: Cloth, pieces: [Piece], count: Int = 1, stripes: [Stripe] = []) -> Text {
+  sizes: List<Pattern> = [Pattern { name: "S", count, pieces: copy pieces, stripes: copy stripes }]
   json.encode(Request.nest(Nest { call: "c", cloth, sizes, patience: none }))
 }
 
@@ -830,11 +830,11 @@ test "the README's mixes lie end to end as it says" with scenarios {
 }
 
 // Sends the lines, and returns the last layout once one has this length. A slice of search takes a
-// simulated millisecond, and about ten real ones, so this waits for 3 of the 10 seconds allowed.
+// simulated millisecond, and about ten real ones, so this waits for 1 of the 10 seconds allowed.
 fn layout_of_length(length: Int, lines: [Text]) -> Marker {
   requests = lines.map(line => "{line}\n").join("")
   wanted = `"length":` + "{length},"
-  reply = write_bytes_until("ann", requests, 300ms, sent => sent.contains(wanted))
+  reply = write_bytes_until("ann", requests, 100ms, sent => sent.contains(wanted))
   last = layouts_in(whole_lines(reply.bytes()), "c").last() else panic("there's no layout")
   expect last.length == length
   last
@@ -849,5 +849,44 @@ test "two panels each go to their own edge of the cloth, if that saves some" wit
   with_server(() => {
     :nest(nest) = protocol.parse_request(request) else panic("that isn't a nest")
     expect model.broken_rule(nest, [], layout_of_length(length, [request])) is none
+  })
+}
+
+// Solid blocks `a`, `b` and `c` of these lengths, with `a` starting on stripe 0 and `b` on
+// stripe 1.
+fn blocks(cloth: Cloth, rows: Int, lengths: [Int; 3]) -> Text {
+  pieces = List.filled_by(3, i => {
+    Piece { name: ["a", "b", "c"][i], rows: List.filled(rows, "#".repeat(lengths[i])) }
+  })
+
+  stripes = [stripe(mark("a", 0, 0), along: [0]), stripe(mark("b", 0, 0), along: [1])]
+  nest_of(cloth, pieces, stripes: stripes)
+}
+
+fn pin_of_c(x: Int) -> Text { pin("c", x, 0).replace(`"call":"a"`, `"call":"c"`) }
+
+// Sends the lines, and returns the length and each piece's `x` at which the call is the shortest
+// possible. It waits as long as `layout_of_length` does.
+fn shortest_after(requests: Str) -> (Int, List<Int>)? {
+  reply = write_bytes_until("ann", requests, 100ms, sent => sent.contains("shortest_possible"))
+  events = whole_lines(reply.bytes()).map(line => json.decode<Event>(line))
+  [.., :layout(last), :resting(Resting { why: :shortest_possible, .. })] = events else return none
+  (last.length, last.pieces.map(piece => piece.x))
+}
+
+test "two striped blocks change places to fit before a pin, whenever it arrives" with scenarios {
+  set_time_limit(120s)
+  with_server(() => {
+    cloth = Cloth { width: 57, plaid: Plaid { along: 8, across: 8 } }
+    _ = write_bytes("ann", blocks(cloth, 50, [25, 40, 10]) + "\n", 0s)
+    wait(each(0ms, 10ms, 100ms))
+    expect shortest_after(pin_of_c(66) + "\n") == (76, [0, 25, 66])
+  })
+}
+
+test "two striped blocks change places to fit before a pin that's sent with them" with scenarios {
+  with_server(() => {
+    cloth = Cloth { width: 1, plaid: Plaid { along: 4, across: 1 } }
+    expect shortest_after("{blocks(cloth, 1, [5, 8, 2])}\n{pin_of_c(13)}\n") == (15, [0, 5, 13])
   })
 }
