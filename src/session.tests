@@ -4,9 +4,11 @@ import random
 import ./model {
   broken_rule, fits_within, has_a_layout, moved, pieces_needed, placement_of, plaid_under,
 }
-import ./order { Cloth, Origin, Pattern, Plaid, Seam }
+import ./order { Cloth, Origin, Pattern, Piece, Plaid, Seam, Stripe }
 import ./protocol { Placement }
-import ./samples { piece, random_cloth, random_mark, random_piece, random_size, stripe }
+import ./samples {
+  mark, panel, piece, random_cloth, random_mark, random_piece, random_size, stripe,
+}
 
 // What the cutter has asked for in one call, and has been sent.
 data Trial { nest: Nest, pins: List<Placement> = [], markers: List<Marker> = [] }
@@ -198,6 +200,100 @@ test "a call only rests at `shortest_possible` if no layout is shorter" (seed: u
     events = session.ask(:pin(Pins { call: "a", pieces: [pin] }))
     if events is [:pinned(_), ..] { pins.push(pin) }
   }
+}
+
+// Opens the call "a", and sends the pins one at a time, with or without a search before each. The
+// length then has to come within 5% of the shortest in 100 slices, which is about a second.
+fn expect_near(shortest: Int, nest: Nest, pins: [Placement], edit rng: random.Rng) {
+  var session = Session()
+  expect session.ask(:nest(nest)) is [:started(_), ..]
+  for pin in pins {
+    if rng.chance(0.3) { _ = session.advance() }
+    expect session.ask(:pin(Pins { call: "a", pieces: [pin] })) is [:pinned(_), ..]
+  }
+
+  enough = shortest * 105 / 100
+  for _ in 0..100 {
+    if session.calls["a"].best().layout.length <= enough { break }
+    _ = session.advance()
+  }
+
+  best = Marker("a", session.calls["a"].best())
+  expect broken_rule(nest, pins, best) is none
+  expect best.length <= enough
+}
+
+fn nest_of(cloth: Cloth, pieces: [Piece], stripes: [Stripe] = []) -> Nest {
+  sizes: List<Pattern> = [
+    Pattern { name: "S", count: 1, pieces: copy pieces, stripes: copy stripes },
+  ]
+  Nest { call: "a", cloth, sizes, patience: none }
+}
+
+// Tries each way across the cloth for two unturned pieces with one run in each row, and pushes the
+// second up against the first.
+fn shortest_in_order(width: Int, first: Piece, second: Piece) -> Int {
+  var shortest = Int.max_value()
+  for shift in first.rows.size - width..=width - second.rows.size {
+    var x = 0
+    for y, row in first.rows {
+      beside = second.rows.get(y - shift) else continue
+      x = max(x, 1 + (row.find_last('#') else panic("the row has cloth")) - beside.find_or_end('#'))
+    }
+
+    shortest = min(shortest, max(first.rows[0].size, x + second.rows[0].size))
+  }
+
+  shortest
+}
+
+test "two tapered panels come within 5% of their shortest length" (seed: u32) {
+  var rng = random.new(seed)
+  pieces = ["a", "b"].map(name => {
+    (length, width) = (rng.between(15, 45), rng.between(25, 55))
+    panel(name, length, width, rng.between(width / 4, width), is_at_start: rng.chance(0.5))
+  })
+
+  (a, b) = (pieces[0], pieces[1])
+  width = rng.between(max(a.rows.size, b.rows.size), a.rows.size + b.rows.size)
+  shortest = min(shortest_in_order(width, a, b), shortest_in_order(width, b, a))
+  expect_near(shortest, nest_of(Cloth { width }, pieces), [], edit rng)
+}
+
+test "two striped blocks of a row find their places, whenever the rest are pinned" (seed: u32) {
+  var rng = random.new(seed)
+  (along, rows, count) = (rng.between(2, 16), rng.between(1, 9), rng.between(3, 5))
+  gap = rng.below(count - 2)
+  var pieces = List<Piece>(), stripes = List<Stripe>(), pins = List<Placement>(), x = 0
+  for i in 0..count {
+    (name, length) = ("{i}", rng.between(5, 60))
+    pieces.push(Piece { name, rows: List.filled(rows, "#".repeat(length)) })
+    if i == gap or i == gap + 1 {
+      stripes.push(stripe(mark(name, 0, 0), along: [x % along]))
+    } else {
+      pins.push(Placement { size: "S", garment: 1, piece: name, hand: :single, x, y: 0, turn: 0 })
+    }
+
+    x += length
+  }
+
+  nest = nest_of(Cloth { width: rows, plaid: Plaid { along, across: 1 } }, pieces, stripes)
+  expect_near(x, nest, pins, edit rng)
+}
+
+test "any two free pieces come within 5% of their shortest length, whatever binds them" (
+  seed: u32,
+) {
+  var rng = random.new(seed), session = Session()
+  var nest = Nest { ..tiny_nest(edit rng), patience: none }
+  nest.cloth.width = rng.between(4, 5)
+  if rng.chance(0.5) { nest.sizes[0].seams.clear() }
+  if rng.chance(0.5) { add_stripes(edit nest, edit rng) }
+  [_, :layout(first), ..] = session.ask(:nest(nest)) else return
+  pins = rng.sample(first.pieces, first.pieces.size - 2)
+  var shortest = first.length
+  while fits_within(nest, pins, shortest - 1) { shortest -= 1 }
+  expect_near(shortest, nest, pins, edit rng)
 }
 
 // A mix that may well have no layout. The cloth is narrow, and each garment has up to eight pieces,
