@@ -23,6 +23,9 @@ None.
 12. I don't lose an open call by pausing in my reading. When I read again, I get whole lines, in
     order. Meanwhile the server's memory doesn't keep growing, and no other cutter waits for me.
 13. I don't lose an open call by sending a stray line that's within the limit.
+14. When only two pieces are free to move, I'm not left on a layout that's far longer than an easy
+    one, whenever my pins arrive. Mixes such as two tapered panels, or two striped blocks and a pin,
+    come within 5% of their shortest length in 10 seconds, unless my `patience` runs out first.
 
 ## Other rules
 - The two pieces at a marked seam are turned the same way, or an uneven plaid would run opposite ways

@@ -166,10 +166,10 @@ waits for you. This is all that ends a connection, and its calls with it:
 
 ## How it works
 src/first_fit.stet makes a first layout. src/search.stet then squeezes the best one onto less cloth,
-and slides the pieces apart again. Both keep to the spots that src/plaid.stet allows for seams, and
-src/stripes.stet for stripes. They only propose. src/layout.stet decides whether a layout may be
-offered, and src/call.stet holds the offers and the pins. src/bounds.stet and src/proofs/ prove what
-every layout has to take.
+and slides the pieces apart again. When that gets nowhere, it lifts two pieces and lays them afresh.
+Both files keep to the spots that src/plaid.stet allows for seams, and src/stripes.stet for stripes.
+They only propose. src/layout.stet decides whether a layout may be offered, and src/call.stet holds
+the offers and the pins. src/bounds.stet and src/proofs/ prove what every layout has to take.
 
 On four cores, four mixes of shirts or trousers, of 33 to 495 pieces, went from using 69 to 74% of
 the cloth to 84 to 87% in 20 seconds. Shirts on plaid went from 63 to 69% to 80 to 83%.
@@ -221,8 +221,11 @@ isn't proved. If it ever failed the check, the connection would be dropped and t
 - That the search rests when it should. It often can't tell that a layout is the shortest, and then
   only `patience` makes it rest.
 - That the search saves cloth, on skirts on plain cloth, and on shirts on four plaids, with and
-  without pins or stripes. That it moves a striped piece to another repeat, stripe or turn. It
-  can miss a much shorter layout, so only `shortest_possible` tells you that there's none.
+  without pins or stripes. That it moves a striped piece to another repeat, stripe or turn.
+- That with only two pieces free to move, the search comes within 5% of the shortest length in about
+  a second, whenever the pins arrive. That's tried on drawn mixes of tapered panels, of striped blocks
+  and of small ragged pieces. The search isn't certain to find the very shortest, and it can miss a
+  much shorter layout, so only `shortest_possible` tells you that there's none.
 - That a stray line costs no call, and gets the right reason.
 - Reading and writing the JSON, its defaults, and the other limits, including those on `start` and
   on a pin's `x`.

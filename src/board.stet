@@ -53,6 +53,11 @@ pub fn Board.move(edit self, piece: Int, spot: Spot) {
   @bounds[piece] = Bounds(@plan, piece, spot)
 }
 
+// Nothing clashes with the piece until it's next moved.
+pub fn Board.lift(edit self, piece: Int) {
+  @bounds[piece] = Bounds { left: 0, right: 0, top: 0, bottom: 0 }
+}
+
 // Calls `visit` with each piece that this one would clash with at the spot, and how badly, until it
 // returns false. `work` counts the effort, in rows compared.
 inline fn Board.each_clash(

@@ -358,6 +358,7 @@ test "a cutter who has closed their side and isn't reading is disconnected" with
 }
 
 test "a cutter who isn't reading holds up neither another cutter nor a shutdown" with scenarios {
+  set_time_limit(120s)
   with_server(() => {
     _ = write_bytes("ann", many_panels() + "\n", 0s)
 

@@ -9,8 +9,15 @@ import ./slide
 // An attempt is given up after this many sweeps that don't make its clashes milder.
 const max_stale_sweeps = 400
 
+// After this many, pieces are also moved two at a time, if nothing shorter has been found in so
+// many moves for each pair. That's soon in a small mix, and late in a large one, where single moves
+// do better.
+const stuck_sweeps = 100
+const stuck_moves_per_pair = 200
+
 pub type Search {
   plan: Frozen<Plan>,
+  free: List<Int>,  // the pieces that aren't pinned
   rng: Rng,
   best: List<Spot>,
   best_length: Int,
@@ -32,6 +39,7 @@ pub fn Search.new(plan: Frozen<Plan>, spots: [Spot]) -> Search {
   best_length = length_taken(plan, spots)
   Search {
     plan,
+    free: List.filled_by(spots.size, piece => piece).filter(piece => plan.pins[piece] is none),
     rng: random.new(1),
     best: copy spots,
     best_length,
@@ -95,12 +103,28 @@ pub fn Search.step(edit self, edit work: Int) -> Bool {
   }
 
   attempt.mildest = min(attempt.mildest, survey.severity)
+  pairs = @free.size * (@free.size - 1) / 2
   if attempt.stale_sweeps >= max_stale_sweeps {
     @squeeze = @squeeze.ceil_div(2)
     @attempt = none
+  } else if attempt.stale_sweeps >= stuck_sweeps and @idle_moves >= stuck_moves_per_pair * pairs {
+    pair = pair_to_move(attempt.unmoved, @free, edit @rng) else return false
+    slide.lay_afresh(@plan, edit attempt.board, pair, edit @rng, edit work)
   }
 
   false
+}
+
+// The two free pieces that clash, or the only one and any other, in a random order.
+fn pair_to_move(clashing: [Int], free: [Int], edit rng: Rng) -> [Int; 2]? {
+  match clashing {
+    [first, second] => [first, second]
+    [only] => {
+      other = try rng.choice(free.filter(piece => piece != only))
+      if rng.chance(0.5) { [only, other] } else { [other, only] }
+    }
+    else => none
+  }
 }
 
 // Takes a strip out of the best layout at a random place, and closes up the pieces beyond it.

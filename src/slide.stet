@@ -59,6 +59,36 @@ pub fn realign_group(plan: Plan, edit board: Board, leader: Int, edit rng: Rng, 
   }
 }
 
+// Lifts two pieces and lays them afresh, and keeps that if they clash less. This finds what neither
+// can by moving alone, such as changing places, or each going to the other edge of the cloth.
+pub fn lay_afresh(plan: Plan, edit board: Board, pair: [Int; 2], edit rng: Rng, edit work: Int) {
+  [first, second] = pair
+  before = pair.map(piece => board.spots[piece])
+  cost_before = group_cost(plan, board, pair, edit work)
+
+  // Seams only hold the first piece if they lead to one that stays.
+  is_held = plan.groups.members(first).any(member => not pair.has(member))
+  tether = if is_held { plan.groups.lattice(first, first, before[0]) } else { none }
+  board.lift(second)
+  spot = search_cloth(plan, board, first, tether, edit rng, edit work).spot
+  if plan.has_room(first, spot) {
+    board.move(first, spot)
+    leader = if plan.groups.members(second).has(first) { first } else { second }
+    lattice = plan.groups.lattice(second, leader, board.spots[leader])
+    follows = if plan.is_tied(second) { lattice } else { none }
+    board.move(second, search_cloth(plan, board, second, follows, edit rng, edit work).spot)
+    for piece in pair {
+      var trial = stay(plan, board, piece, edit work)
+      trial.slide_downhill(plan, board, edit work)
+      board.move(piece, trial.spot)
+    }
+
+    if group_cost(plan, board, pair, edit work) < cost_before { return }
+  }
+
+  for i, piece in pair { board.move(piece, before[i]) }
+}
+
 // Picks a spot for a group's leader, as if it had no seams. That's usually one that suits it, but
 // it may be any, since what's best for the group may be bad for its leader.
 fn propose_lead(plan: Plan, board: Board, here: Trial, edit rng: Rng, edit work: Int) -> Spot {
