@@ -223,9 +223,9 @@ isn't proved. If it ever failed the check, the connection would be dropped and t
 - That the search saves cloth, on skirts on plain cloth, and on shirts on four plaids, with and
   without pins or stripes. That it moves a striped piece to another repeat, stripe or turn.
 - That with only two pieces free to move, the search comes within 5% of the shortest length in about
-  a second, whenever the pins arrive. That's tried on drawn mixes of tapered panels, of striped blocks
-  and of small ragged pieces. The search isn't certain to find the very shortest, and it can miss a
-  much shorter layout, so only `shortest_possible` tells you that there's none.
+  a second, whenever the pins arrive. That's tried on drawn mixes of tapered panels, of striped or
+  sewn blocks, and of small ragged pieces. The search isn't certain to find the very shortest, and can
+  miss a much shorter layout, so only `shortest_possible` tells you that there's none.
 - That a stray line costs no call, and gets the right reason.
 - Reading and writing the JSON, its defaults, and the other limits, including those on `start` and
   on a pin's `x`.

@@ -281,6 +281,21 @@ test "two striped blocks of a row find their places, whenever the rest are pinne
   expect_near(x, nest, pins, edit rng)
 }
 
+test "two sewn blocks find their places before a pin, whichever block they're sewn to" (seed: u32) {
+  var rng = random.new(seed)
+  (along, a, b) = (rng.between(2, 16), rng.between(16, 60), rng.between(16, 60))
+  pieces = [piece("a", "#".repeat(a)), piece("b", "#".repeat(b)), piece("c", "#".repeat(16))]
+  var nest = nest_of(Cloth { width: 1, plaid: Plaid { along, across: 1 } }, pieces)
+
+  // Each seam matches when the blocks lie end to end, in that order.
+  a_to_b = Seam { a: mark("a", a % along, 0), b: mark("b", 0, 0) }
+  a_to_c = Seam { a: mark("a", (a + b) % along, 0), b: mark("c", 0, 0) }
+  b_to_c = Seam { a: mark("b", b % along, 0), b: mark("c", 0, 0) }
+  nest.sizes[0].seams = rng.sample([a_to_b, a_to_c, b_to_c], rng.between(1, 2))
+  pin = Placement { size: "S", garment: 1, piece: "c", hand: :single, x: a + b, y: 0, turn: 0 }
+  expect_near(a + b + 16, nest, [pin], edit rng)
+}
+
 test "any two free pieces come within 5% of their shortest length, whatever binds them" (
   seed: u32,
 ) {
