@@ -305,7 +305,7 @@ fn large_call(call: Str) -> Text {
 
 type Slot = Int where 0 <= it <= 1
 type Minutes = Int where 0 <= it <= 30
-type Act = open(Slot) | pin(Slot) | accept(Slot) | cancel(Slot) | read
+type Act = open(Slot) | pin(Slot) | accept(Slot) | cancel(Slot) | press_enter | read
 
 fn Act.line(self) -> Text? {
   match self {
@@ -313,6 +313,7 @@ fn Act.line(self) -> Text? {
     :pin(slot) => `{"op":"pin","call":"` + "{slot}" + `","pieces":[]}`
     :accept(slot) => accept("{slot}", 1)
     :cancel(slot) => cancel("{slot}")
+    :press_enter => ""
     :read => none
   }
 }
