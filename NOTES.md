@@ -64,5 +64,5 @@ None.
   full.
 - A server that's short of memory refuses new calls, and goes on with the open ones. Calls get about
   half of its memory, and a new one needs 8 MB and 32 times the size of its line to be free.
-- A shutdown ends open calls with a `bye`. It waits 2 seconds at most for a cutter who isn't reading,
-  and one who is too far behind is reset without it.
+- A shutdown ends open calls with a `bye`, and takes 4 seconds at most. A cutter who is too far behind
+  in reading is reset without one, after half a second.
