@@ -20,9 +20,9 @@ There are no accounts, so anyone who can reach the address can use it. In anothe
 That lays out two plaid skirts, first in 20 cells of cloth and then in 12, and accepts the second.
 
 ## The protocol
-Each message is one line of JSON. Calls end with their connection, so keep both directions open.
-Everything is measured in cells, of whatever size you choose. `x` counts along the roll and `y` across
-it, from 0.
+Each message is one line of JSON. Calls belong to their connection and end with it, so keep both
+directions open. The server saves nothing, so keep the layout that you accept. Everything is measured
+in cells, of whatever size you choose. `x` counts along the roll and `y` across it, from 0.
 
 | Request | Fields | Reply |
 |-|-|-|
@@ -61,12 +61,15 @@ This is examples/skirts.jsonl, spread over several lines:
 ```
 - `call` is a name of your choice, and `count` is how many garments to make in that size.
 - `plaid` is how often the pattern repeats. Leave it out for plain cloth, where seams bind nothing.
+  For cloth that's only striped one way, give the other direction a repeat of 1.
 - In `rows`, `#` is cloth. The grain runs along the rows. Leave no blank margin, and draw in any seam
   or knife allowance, since pieces may touch.
 - A `pair` is cut twice: the `left` as drawn, and the `right` with its rows in reverse order.
 - `turns` are the permitted ones, of 0, 90, 180 and 270 degrees clockwise. The default is `[0]`.
 - A seam's marks are cells of the drawings, and are mirrored with a right piece. In each garment they
-  land on the same point of the plaid, and their two pieces are turned the same way.
+  land on the same point of the plaid, both along the roll and across it.
+- The two pieces at a seam are turned the same way, or an uneven plaid would run opposite ways on each
+  side of it. So draw a cuff that's cut across the grain as it will lie, and then sew it to its sleeve.
 - `patience` is how many moves in a row may find nothing shorter before the search rests. Without it,
   the search goes on until the call ends or it's certain that nothing is shorter.
 
@@ -109,12 +112,14 @@ Mirror the drawing if it's a right one, turn it, and put its top left corner at 
 A `pin` lists pieces in the same form, so copy them from any layout, or change them to put a piece
 where you want it. Layouts that disagree with a pin are withdrawn. The reply is the shortest one
 that's left, or a new one, so it may be longer than the last. Shorter ones follow from there. An empty
-list of pins wakes a search that ran out of patience.
+list of pins wakes a search that ran out of patience. A pin can't be taken out, so to undo one, cancel
+the call and open it again.
 
 ### Laying mixes end to end
 An `accept` may have a `start`, the number of cells of the roll that are already taken. The reply has
 each piece's `x` and the `length` that much greater, so that `length` can be the next mix's `start`.
-`layout` events still count from 0, and the server doesn't keep track of the roll.
+`layout` events still count from 0, and the server neither keeps track of the roll nor picks a
+`start` for you.
 
 In the shell above, this lays the two skirts out twice, after 5 cells of soiled cloth:
 
@@ -128,8 +133,9 @@ the roll, so two kinds of `start` are refused. The call stays open, with the sam
 - **Any but 0, if a piece is pinned.** A pinned piece never moves. Leave `start` out, or open the mix
   again without pins.
 - **One that would take a mark off its `along` stripes.** The plaid's origin counts from the roll's 0.
-  The reason gives the next `start` that would do, if there's one within the limit, and a whole number
-  of repeats always does. For layout 1 of examples/stripes.jsonl, 29 is refused with "so use 32".
+  The reason names the piece, and gives the next `start` that would do, if there's one within the
+  limit. A whole number of repeats always does, and so does any other that leaves each mark on a
+  listed stripe. For layout 1 of examples/stripes.jsonl, 29 is refused with "so use 32".
 
 ### What ends a connection
 With a call open, you may be silent, or leave your layouts unread, for as long as you like. The search
