@@ -1,7 +1,7 @@
 import random
 import ./order { Seam, Stripe, Turn }
 import ./samples {
-  mark, order_of, piece, plaid_order, plaid_shirts, random_order, stripe, striped_order,
+  mark, order_of, piece, plaid_cloth, plaid_shirts, plain_cloth, random_order, stripe,
 }
 
 // Searches until the call rests.
@@ -10,7 +10,8 @@ fn Call.run(edit self) {
 }
 
 fn ring_and_button() -> Call {
-  Call(order_of(3, [piece("ring", "###/#.#/###"), piece("button", "#")]).value, patience: 1000)
+  pieces = [piece("ring", "###/#.#/###"), piece("button", "#")]
+  Call(order_of(plain_cloth(3), pieces).value, patience: 1000)
 }
 
 test "the search fills a square that sliding in from one end can't" {
@@ -20,7 +21,7 @@ test "the search fills a square that sliding in from one end can't" {
     piece("tab", "###/###", [0, 90], pair: true),
     piece("button", "#"),
   ]
-  var call = Call(order_of(5, pieces).value, patience: 10_000)
+  var call = Call(order_of(plain_cloth(5), pieces).value, patience: 10_000)
   expect call.best().layout.length > 5
   call.run()
   expect call.best().layout.length == 5 and call.rest() == :shortest_possible
@@ -36,7 +37,8 @@ test "the search moves a garment to another point of the plaid, if that saves cl
   // With the back at the origin, the front can't start before 9, and the other way around
   // they touch.
   seam = Seam { a: mark("back", 1, 0), b: mark("front", 0, 0) }
-  order = plaid_order(1, [piece("back", "######"), piece("front", "###")], [seam])
+  pieces = [piece("back", "######"), piece("front", "###")]
+  order = order_of(plaid_cloth(1, 4, 3), pieces, seams: [seam])
   var call = Call(order.value, patience: 1000)
   call.run()
   expect call.offers.map(offer => offer.layout.length) == [12, 9]
@@ -82,7 +84,8 @@ test "the search saves cloth on plaid shirts with stripes" {
 // laid, and where the search leaves it.
 fn spots_of_tab(turns: [Turn], along: List<Int>, across: List<Int>) -> (Spot, Spot) {
   pieces = [piece("ring", "########/#####..#/#####.##/########"), piece("tab", "##/#.", turns)]
-  order = striped_order(4, pieces, [stripe(mark("tab", 0, 0), along, across)])
+  stripes = [stripe(mark("tab", 0, 0), along, across)]
+  order = order_of(plaid_cloth(4, 4, 4), pieces, stripes: stripes)
   var call = Call(order.value, patience: 1000)
   call.run()
   (call.offers[0].layout.spots[1], call.best().layout.spots[1])
@@ -100,10 +103,9 @@ test "the search moves a garment to another of its stripes, if that saves cloth"
   seam = Seam { a: mark("back", 1, 0), b: mark("front", 0, 0) }
   (along, length) = each(([0, 3], 9), ([0, 2], 10))
   pieces = [piece("back", "######"), piece("front", "###")]
-  var call = Call(
-    striped_order(1, pieces, [stripe(mark("back", 0, 0), along)], [seam]).value,
-    patience: 1000,
-  )
+  stripes = [stripe(mark("back", 0, 0), along)]
+  order = order_of(plaid_cloth(1, 4, 4), pieces, seams: [seam], stripes: stripes)
+  var call = Call(order.value, patience: 1000)
   call.run()
   expect call.offers[0].layout.length == 12 and call.best().layout.length == length
 }
@@ -171,23 +173,18 @@ test "patience counts the moves since the last shorter layout" {
 }
 
 test "an empty list of pins wakes a search that ran out of patience" {
-  var call = Call(order_of(3, [piece("square", "##/##")], count: 2).value, patience: 5)
+  order = order_of(plain_cloth(3), [piece("square", "##/##")], count: 2)
+  var call = Call(order.value, patience: 5)
   call.run()
   expect call.rest() == :out_of_patience
   call.pin([])
   expect call.rest() is none
 }
 
-// Pins the back at the origin, and then tries one more pin.
-fn refusal_of(name: Str, x: Int, y: Int, turn: Turn) -> Text {
-  pieces = [
-    piece("back", "##/##", [0, 180]),
-    piece("front", "##/##", [0, 90, 180]),
-    piece("tag", "#"),
-  ]
-  seam = Seam { a: mark("back", 0, 0), b: mark("front", 0, 0) }
-  var call = Call(plaid_order(6, pieces, [seam]).value, patience: 0)
-  call.pin([pin("back", 0, 0), pin(name, x, y, turn)]) catch refusal {
+// Why a new call for the order refuses the pins, without the words that most reasons share.
+fn refusal_of(order: Order, pins: [Pin]) -> Text {
+  var call = Call(order, patience: 0)
+  call.pin(pins) catch refusal {
     return refusal.reason
       .replace(" of garment 1 in size S", "")
       .replace("can't be pinned there", "…")
@@ -196,7 +193,19 @@ fn refusal_of(name: Str, x: Int, y: Int, turn: Turn) -> Text {
   "none"
 }
 
-test refusal_of {
+// Pins the back at the origin, and then tries one more pin.
+fn refusal_beside_back(name: Str, x: Int, y: Int, turn: Turn) -> Text {
+  pieces = [
+    piece("back", "##/##", [0, 180]),
+    piece("front", "##/##", [0, 90, 180]),
+    piece("tag", "#"),
+  ]
+  seam = Seam { a: mark("back", 0, 0), b: mark("front", 0, 0) }
+  order = order_of(plaid_cloth(6, 4, 3), pieces, seams: [seam])
+  refusal_of(order, [pin("back", 0, 0), pin(name, x, y, turn)])
+}
+
+test refusal_beside_back {
   "back", 0, 0, 0              => "none"
   "front", 4, 3, 0             => "none"
   "tag", 2_000_000, 5, 0       => "none"
@@ -216,7 +225,8 @@ test refusal_of {
 
 test "a pin is refused if it would push the other side of a seam off the cloth" {
   seam = Seam { a: mark("pocket", 0, 0), b: mark("front", 0, 0) }
-  order = plaid_order(3, [piece("pocket", "#"), piece("front", "#/#")], [seam])
+  pieces = [piece("pocket", "#"), piece("front", "#/#")]
+  order = order_of(plaid_cloth(3, 4, 3), pieces, seams: [seam])
   var call = Call(order.value, patience: 0)
   expect call.pin([pin("pocket", 0, 2)]) fails Refusal { .. }
   expect call.pin([pin("pocket", 0, 1)]) succeeds
@@ -226,15 +236,8 @@ test "a pin is refused if it would push the other side of a seam off the cloth" 
 fn refusal_on_stripes(pins: [Pin]) -> Text {
   pieces = [piece("front", "##/##", [0, 90, 180]), piece("back", "##/##", [0, 90, 180])]
   seam = Seam { a: mark("front", 1, 0), b: mark("back", 0, 0) }
-  order = striped_order(6, pieces, [stripe(mark("front", 0, 0), [0, 1], [0])], [seam])
-  var call = Call(order.value, patience: 0)
-  call.pin(pins) catch refusal {
-    return refusal.reason
-      .replace(" of garment 1 in size S", "")
-      .replace("can't be pinned there", "…")
-  }
-
-  "none"
+  stripes = [stripe(mark("front", 0, 0), [0, 1], [0])]
+  refusal_of(order_of(plaid_cloth(6, 4, 4), pieces, seams: [seam], stripes: stripes), pins)
 }
 
 test refusal_on_stripes {

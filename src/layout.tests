@@ -1,9 +1,11 @@
-import ./order { Cloth, Origin, Pattern, Seam, Turn }
-import ./samples { mark, order_of, piece, plaid_order, stripe }
+import ./order { Cloth, Origin, Seam, Turn }
+import ./samples { mark, order_of, piece, plaid_cloth, plain_cloth, stripe }
 
 fn at(x: Int, y: Int, turn: Turn = 0) -> Spot { Spot { x, y, turn } }
 
-fn hooks() -> Frozen<Order> { order_of(2, [piece("hook", "###/#..", [0, 180])], count: 2) }
+fn hooks() -> Frozen<Order> {
+  order_of(plain_cloth(2), [piece("hook", "###/#..", [0, 180])], count: 2)
+}
 
 test "pieces may interlock, and the length is where the last one ends" {
   expect Layout.check(hooks(), [at(0, 0), at(1, 0, 180)]).length == 4
@@ -21,7 +23,7 @@ test "a layout that breaks a rule is refused" {
 }
 
 test "a piece may lie in another's hole" {
-  order = order_of(3, [piece("ring", "###/#.#/###"), piece("button", "#")])
+  order = order_of(plain_cloth(3), [piece("ring", "###/#.#/###"), piece("button", "#")])
   (x, y) = (each(0..3), each(0..3))
   if (x, y) == (1, 1) {
     expect Layout.check(order, [at(0, 0), at(x, y)]).length == 3
@@ -33,25 +35,25 @@ test "a piece may lie in another's hole" {
 test "a seam's marks have to be whole repeats apart, on pieces that are turned alike" {
   // The mark is in the left front's top row, and so in the right front's bottom row.
   seam = Seam { a: mark("front", 0, 0, :left), b: mark("front", 0, 0, :right) }
-  order = plaid_order(9, [piece("front", "##/#.", [0, 180], pair: true)], [seam])
+  fronts = piece("front", "##/#.", [0, 180], pair: true)
+  order = order_of(plaid_cloth(9, 4, 3), [fronts], seams: [seam])
   expect Layout.check(order, [at(1, 1), at(each(5, 9), each(0, 3, 6))]) succeeds
   expect Layout.check(order, [at(1, 1), at(each(4, 6, 7), 0)]) fails :plaid_mismatch
   expect Layout.check(order, [at(1, 1), at(5, each(1, 2))]) fails :plaid_mismatch
   expect Layout.check(order, [at(1, 1), at(4, 1, 180)]) fails :plaid_mismatch
 }
 
-// A pair of hooks, whose right one has these stripes.
-fn striped_hooks(plaid: Plaid?, stripes: [Stripe]) -> Frozen<Order> {
-  pieces = [piece("hook", "###/#..", [0, 90], pair: true)]
-  size = Pattern { name: "S", count: 1, pieces, stripes: copy stripes }
-  Frozen.of(Order(Cloth { width: 9, plaid }, [size]))
-}
-
+// The stripes below are on the tip of the right one of these.
+const hook_pair = piece("hook", "###/#..", [0, 90], pair: true)
 const tip = mark("hook", 2, 0, :right)
 
+const shifted_plaid = Cloth {
+  width: 9,
+  plaid: Plaid { along: 4, across: 3, origin: Origin { x: 1, y: 2 } },
+}
+
 test "a mark has to land on a listed stripe, counted from the origin in the cloth's directions" {
-  plaid = Plaid { along: 4, across: 3, origin: Origin { x: 1, y: 2 } }
-  order = striped_hooks(plaid, [stripe(tip, along: [3, 0], across: [2])])
+  order = order_of(shifted_plaid, [hook_pair], stripes: [stripe(tip, along: [3, 0], across: [2])])
 
   // Mirrored, the tip is at (2, 1), and turned as well it's at (0, 2).
   expect Layout.check(order, [at(20, 0), at(each(2, 3, 6), each(0, 3))]) succeeds
@@ -64,12 +66,12 @@ test "a mark has to land on a listed stripe, counted from the origin in the clot
 
 test "all of a piece's stripes hold, except on plain cloth" {
   stripes = [stripe(tip, along: [0, 1]), stripe(tip, along: [1, 2]), stripe(tip, across: [1])]
-  order = striped_hooks(Plaid { along: 4, across: 3 }, stripes)
+  order = order_of(plaid_cloth(9, 4, 3), [hook_pair], stripes: stripes)
   expect Layout.check(order, [at(20, 0), at(3, 0)]) succeeds
 
   spots = [at(20, 0), each(at(2, 0), at(4, 0), at(3, 1))]
   expect Layout.check(order, spots) fails :off_stripe
-  expect Layout.check(striped_hooks(none, stripes), spots) succeeds
+  expect Layout.check(order_of(plain_cloth(9), [hook_pair], stripes: stripes), spots) succeeds
 }
 
 test "a layout moves along the roll as a whole" {
@@ -79,17 +81,16 @@ test "a layout moves along the roll as a whole" {
 }
 
 test "a layout only moves to where its marks are on listed stripes" {
-  plaid = Plaid { along: 4, across: 3, origin: Origin { x: 1, y: 2 } }
-  spots = [at(20, 0), at(2, 0)]
-  layout = Layout.check(striped_hooks(plaid, [stripe(tip, along: [3, 0])]), spots)
+  order = order_of(shifted_plaid, [hook_pair], stripes: [stripe(tip, along: [3, 0])])
+  layout = Layout.check(order, [at(20, 0), at(2, 0)])
   expect layout.moved(each(0, 1, 4, 5)) succeeds
   expect layout.moved(each(2, 3, 6)) fails Stray { cut: 1 }
 }
 
 test "a stripe doesn't hold a layout back if it's only across the roll, or on plain cloth" {
   order = each(
-    striped_hooks(Plaid { along: 4, across: 3 }, [stripe(tip, across: [1])]),
-    striped_hooks(none, [stripe(tip, along: [0])]),
+    order_of(plaid_cloth(9, 4, 3), [hook_pair], stripes: [stripe(tip, across: [1])]),
+    order_of(plain_cloth(9), [hook_pair], stripes: [stripe(tip, along: [0])]),
   )
 
   expect Layout.check(order, [at(20, 0), at(2, 0)]).moved(each(0..4)) succeeds

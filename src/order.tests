@@ -1,6 +1,8 @@
+import ./samples { piece, size_s }
+
 const cloth = Cloth { width: 10 }
 
-fn piece(name: Name, pair: Bool = false) -> Piece { Piece { name, rows: ["#"], pair } }
+const back_and_fronts: List<Piece> = [piece("back", "#"), piece("front", "#", pair: true)]
 
 fn refusal_of(sizes: [Pattern], on: Cloth = cloth) -> Text {
   _ = Order(on, sizes) catch refusal { return refusal.reason }
@@ -9,9 +11,9 @@ fn refusal_of(sizes: [Pattern], on: Cloth = cloth) -> Text {
 
 test "each garment gets each piece, and a pair gets both hands" {
   order = Order(cloth, [
-    Pattern { name: "S", count: 2, pieces: [piece("back"), piece("front", pair: true)] },
-    Pattern { name: "M", count: 0, pieces: [piece("back")] },
-    Pattern { name: "L", count: 1, pieces: [piece("back")] },
+    size_s(back_and_fronts, count: 2),
+    Pattern { name: "M", count: 0, pieces: [piece("back", "#")] },
+    Pattern { name: "L", count: 1, pieces: [piece("back", "#")] },
   ])
 
   expect order.cuts.map(cut => "{cut.label}") == [
@@ -26,30 +28,29 @@ test "each garment gets each piece, and a pair gets both hands" {
 }
 
 test "names that would make two labels alike are refused" {
-  size = Pattern { name: "S", count: 1, pieces: [piece("back")] }
+  size = size_s([piece("back", "#")])
   expect refusal_of([size, size]) == "two sizes are named S"
-  expect refusal_of([Pattern { ..size, pieces: [piece("back"), piece("back", pair: true)] }])
+  expect refusal_of([size_s([piece("back", "#"), piece("back", "#", pair: true)])])
     == "two pieces in size S are named back"
 }
 
 test "a mix has 1 to 500 pieces" {
-  cuffs = Pattern { name: "S", count: 250, pieces: [piece("cuff", pair: true)] }
+  cuffs = size_s([piece("cuff", "#", pair: true)], count: 250)
   expect Order(cloth, [cuffs]).cuts.size == 500
   expect refusal_of([Pattern { ..cuffs, count: each(0, 251) }])
     == "a mix has 1 to 500 pieces to cut"
 }
 
 test "a refusal names the piece that's at fault" {
-  size = Pattern { name: "S", count: 1, pieces: [] }
-  expect refusal_of([Pattern { ..size, pieces: [Piece { name: "yoke", rows: ["#x"] }] }])
+  expect refusal_of([size_s([piece("yoke", "#x")])])
     == "the yoke in size S: a drawing has only # and ."
-  expect refusal_of([Pattern { ..size, pieces: [Piece { ..piece("yoke"), turns: [] }] }])
+  expect refusal_of([size_s([piece("yoke", "#", turns: [])])])
     == "the yoke in size S: a piece has at least one turn"
 }
 
 test "a seam has to be marked on the size's own pieces" {
   back = Mark { piece: "back", x: 0, y: 0 }
-  size = Pattern { name: "S", count: 1, pieces: [piece("back"), piece("front", pair: true)] }
+  size = size_s(back_and_fronts)
   expect refusal_of([
     Pattern { ..size, seams: [Seam { a: back, b: Mark { ..back, piece: "front" } }] },
   ]) == "a seam is marked on a single front, and size S has none"
@@ -60,18 +61,16 @@ test "a seam has to be marked on the size's own pieces" {
 }
 
 const plaid = Plaid { along: 4, across: 3 }
-const plaid_cloth = Cloth { width: 10, plaid }
+const tartan = Cloth { width: 10, plaid }
 const on_back = Stripe { piece: "back", x: 0, y: 0, along: [0] }
 
 fn striped(stripes: [Stripe], count: Int = 1) -> Pattern {
-  pieces: List<Piece> = [piece("back"), piece("front", pair: true)]
-  Pattern { name: "S", count, pieces, stripes: copy stripes }
+  size_s(back_and_fronts, count, stripes: stripes)
 }
 
 test "each garment gets each of its size's stripes" {
   on_front = Stripe { ..on_back, piece: "front", hand: :right, across: [2] }
-  order =
-    Order(plaid_cloth, [Pattern { ..striped([]), name: "M" }, striped([on_back, on_front], 2)])
+  order = Order(tartan, [Pattern { ..striped([]), name: "M" }, striped([on_back, on_front], 2)])
   expect order.targets.map(target => ("{order.cuts[target.mark.cut].label}", target.stripe.value))
     == [
       ("the back of garment 1 in size S", on_back),
@@ -82,7 +81,7 @@ test "each garment gets each of its size's stripes" {
 }
 
 test "a stripe has to be marked on the size's own pieces, even on plain cloth" {
-  on = each(cloth, plaid_cloth)
+  on = each(cloth, tartan)
   expect refusal_of([striped([Stripe { ..on_back, hand: :left }])], on)
     == "a stripe is marked on a left back, and size S has none"
   expect refusal_of([striped([Stripe { ..on_back, x: 1 }])], on)
@@ -97,17 +96,17 @@ fn refusal_of_lists(on: Cloth, along: List<Int>?, across: List<Int>?) -> Text {
 }
 
 test refusal_of_lists {
-  plaid_cloth, [3, 0, 3], none            => "none"
-  plaid_cloth, none, List.filled(1024, 2) => "none"
-  cloth, [0, 1023], [1023]                => "none"
-  plaid_cloth, none, none                 => "it needs `along`, `across` or both"
-  cloth, none, none                       => "it needs `along`, `across` or both"
-  plaid_cloth, [0, 4], none               => "`along` has 1 to 1024 numbers, each from 0 to 3"
-  plaid_cloth, [-1], [0]                  => "`along` has 1 to 1024 numbers, each from 0 to 3"
-  plaid_cloth, [0], []                    => "`across` has 1 to 1024 numbers, each from 0 to 2"
-  plaid_cloth, [3], [3]                   => "`across` has 1 to 1024 numbers, each from 0 to 2"
-  plaid_cloth, none, List.filled(1025, 2) => "`across` has 1 to 1024 numbers, each from 0 to 2"
-  cloth, [1024], none                     => "`along` has 1 to 1024 numbers, each from 0 to 1023"
+  tartan, [3, 0, 3], none            => "none"
+  tartan, none, List.filled(1024, 2) => "none"
+  cloth, [0, 1023], [1023]           => "none"
+  tartan, none, none                 => "it needs `along`, `across` or both"
+  cloth, none, none                  => "it needs `along`, `across` or both"
+  tartan, [0, 4], none               => "`along` has 1 to 1024 numbers, each from 0 to 3"
+  tartan, [-1], [0]                  => "`along` has 1 to 1024 numbers, each from 0 to 3"
+  tartan, [0], []                    => "`across` has 1 to 1024 numbers, each from 0 to 2"
+  tartan, [3], [3]                   => "`across` has 1 to 1024 numbers, each from 0 to 2"
+  tartan, none, List.filled(1025, 2) => "`across` has 1 to 1024 numbers, each from 0 to 2"
+  cloth, [1024], none                => "`along` has 1 to 1024 numbers, each from 0 to 1023"
 }
 
 test "a mix has at most 4,000 stripes, over all its garments" {

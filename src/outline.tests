@@ -1,9 +1,12 @@
 import random
-import ./samples { order_of, piece, random_piece }
+import ./samples { order_of, piece, plain_cloth, random_piece }
 
 test "the overlap is the number of cells that both pieces cover" (seed: u32) {
   var rng = random.new(seed)
-  cuts = order_of(40, [random_piece(edit rng, "a", 24), random_piece(edit rng, "b", 24)]).cuts
+  cuts = order_of(plain_cloth(40), [
+    random_piece(edit rng, "a", 24),
+    random_piece(edit rng, "b", 24),
+  ]).cuts
   (a, b) = (cuts[0], cuts[cuts.size - 1])
   at_a = Spot { x: 0, y: 0, turn: 90 * rng.below(4) }
   at_b = Spot { x: rng.between(-12, 12), y: rng.between(-12, 12), turn: 90 * rng.below(4) }
@@ -20,7 +23,7 @@ test "the overlap is the number of cells that both pieces cover" (seed: u32) {
 
 test "the largest pieces' overlap doesn't wrap" {
   rows = List.filled(1024, "#".repeat(1024)).join("/")
-  square = Outline(order_of(1024, [piece("square", rows)]).cuts[0], 0)
+  square = Outline(order_of(plain_cloth(1024), [piece("square", rows)]).cuts[0], 0)
   expect square.overlap(square, 0, 0) == 1024 * 1024
   expect square.overlap(square, -1023, 1023) == 1
   expect square.overlap(square, 65536, 0) == 0

@@ -1,7 +1,7 @@
-import ./samples { order_of, piece }
+import ./samples { order_of, piece, plain_cloth }
 
 fn picture(hand: Hand, turn: Turn) -> Text {
-  cuts = order_of(9, [piece("front", "###/#..", pair: hand is not :single)]).cuts
+  cuts = order_of(plain_cloth(9), [piece("front", "###/#..", pair: hand is not :single)]).cuts
   cut = cuts.first_where(each => each.label.hand == hand) else panic("no such hand")
   spot = Spot { x: 5, y: 2, turn }
   rows = List.filled_by(width_of(cut.drawing, turn), row => {

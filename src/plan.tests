@@ -1,13 +1,14 @@
 import random
 import ./first_fit
 import ./layout { Layout }
-import ./order { Cloth, Mark, Pattern, Piece, Seam, Stripe }
+import ./order { Mark, Piece, Seam, Stripe }
 import ./samples {
-  mark, order_of, piece, plaid_order, random_mark, random_piece, stripe, striped_order,
+  mark, order_of, piece, plaid_cloth, plain_cloth, random_mark, random_piece, stripe,
 }
 
 fn refusal_of(width: Int, pieces: [Piece], seams: [Seam]) -> Text {
-  _ = Plan(plaid_order(width, pieces, seams)) catch refusal { return refusal.reason }
+  order = order_of(plaid_cloth(width, 4, 3), pieces, seams: seams)
+  _ = Plan(order) catch refusal { return refusal.reason }
   "none"
 }
 
@@ -27,21 +28,22 @@ test "seams that can't match are refused, with the reason" {
 test "a piece that's sewn to itself is only turned so that its marks match" {
   sleeve = piece("sleeve", "####", [0, 90])
   underarm = Seam { a: mark("sleeve", 0, 0), b: mark("sleeve", 3, 0) }
-  expect Plan(plaid_order(9, [sleeve], [underarm])).turns(0) == [90]
+  expect Plan(order_of(plaid_cloth(9, 4, 3), [sleeve], seams: [underarm])).turns(0) == [90]
 }
 
 test "a turn that can't meet the stripes isn't used" {
   // The marks are two cells apart, along the roll or across it.
   stripes = [stripe(mark("band", 0, 0), along: [0]), stripe(mark("band", 2, 0), along: [0, 1])]
-  expect Plan(striped_order(9, [piece("band", "###", [0, 90, 180, 270])], stripes)).turns(0)
-    == [90, 270]
+  band = piece("band", "###", [0, 90, 180, 270])
+  expect Plan(order_of(plaid_cloth(9, 4, 4), [band], stripes: stripes)).turns(0) == [90, 270]
 }
 
 // Three bands that are sewn together at their first cells, on a cloth that's three cells wide.
 fn refusal_of_stripes(stripes: [Stripe]) -> Text {
   pieces = ["a", "b", "c"].map(name => piece(name, "##", [0, 180]))
   seams = ["b", "c"].map(name => Seam { a: mark("a", 0, 0), b: mark(name, 0, 0) })
-  _ = Plan(striped_order(3, pieces, stripes, seams)) catch refusal { return refusal.reason }
+  order = order_of(plaid_cloth(3, 4, 4), pieces, seams: seams, stripes: stripes)
+  _ = Plan(order) catch refusal { return refusal.reason }
   "none"
 }
 
@@ -60,17 +62,17 @@ test "a refusal for stripes names a piece that's at fault" {
 test "seams tie nothing on plain cloth" {
   seam = Seam { a: mark("back", 0, 0), b: mark("front", 0, 0) }
   pieces = [piece("back", "#"), piece("front", "#", [180])]
-  order = Order(Cloth { width: 1 }, [Pattern { name: "S", count: 1, pieces, seams: [seam] }])
-  expect first_fit.lay_out(Plan(Frozen.of(order))).map(spot => spot.x) == [0, 1]
+  order = order_of(plain_cloth(1), pieces, seams: [seam])
+  expect first_fit.lay_out(Plan(order)).map(spot => spot.x) == [0, 1]
 }
 
 test "the least length allows for the pieces' area, the longest piece, and the furthest pin" {
-  expect Plan(order_of(4, [piece("square", "##/##")], count: 3)).least_length == 3
-  expect Plan(order_of(3, [piece("square", "##/##")], count: 4)).least_length == 6
-  expect Plan(order_of(9, [piece("bar", "#####/#####", [0, 180])])).least_length == 5
-  expect Plan(order_of(4, [piece("bar", "#####/#####", [0, 90])])).least_length == 5
+  expect Plan(order_of(plain_cloth(4), [piece("square", "##/##")], count: 3)).least_length == 3
+  expect Plan(order_of(plain_cloth(3), [piece("square", "##/##")], count: 4)).least_length == 6
+  expect Plan(order_of(plain_cloth(9), [piece("bar", "#####/#####", [0, 180])])).least_length == 5
+  expect Plan(order_of(plain_cloth(4), [piece("bar", "#####/#####", [0, 90])])).least_length == 5
 
-  var plan = Plan(order_of(9, [piece("bar", "#####/#####", [0, 90])]))
+  var plan = Plan(order_of(plain_cloth(9), [piece("bar", "#####/#####", [0, 90])]))
   expect plan.least_length == 2
   (turn, end) = each((0, 8), (90, 5))
   plan.pin(0, Spot { x: 3, y: 0, turn })
@@ -105,7 +107,7 @@ test "a mix is refused only if it has no layout" (seed: u32) {
     seams.push(Seam { a: random_mark(edit rng, pair), b: random_mark(edit rng, pair) })
   }
 
-  fronts = plaid_order(rng.between(2, 4), [pair], seams)
+  fronts = order_of(plaid_cloth(rng.between(2, 4), 4, 3), [pair], seams: seams)
   if has_a_layout(fronts) {
     expect Layout.check(fronts, first_fit.lay_out(Plan(fronts))) succeeds
   } else {

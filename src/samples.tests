@@ -7,41 +7,39 @@ pub fn piece(name: Str, rows: Str, turns: [Turn] = [0], pair: Bool = false) -> P
   Piece { name, rows: rows.split('/').map(row => copy row), turns: copy turns, pair }
 }
 
-// An order for garments of one size.
-pub fn order_of(width: Int, pieces: [Piece], count: Int = 1) -> Frozen<Order> {
-  Frozen.of(Order(Cloth { width }, [Pattern { name: "S", count, pieces: copy pieces }]))
-}
-
 pub fn mark(name: Str, x: Int, y: Int, hand: Hand = :single) -> Mark {
   Mark { piece: name, hand, x, y }
-}
-
-// An order for garments of one size, on a plaid that repeats every 4 cells along and 3 across.
-pub fn plaid_order(width: Int, pieces: [Piece], seams: [Seam], count: Int = 1) -> Frozen<Order> {
-  cloth = Cloth { width, plaid: Plaid { along: 4, across: 3 } }
-  Frozen.of(Order(cloth, [Pattern { name: "S", count, pieces: copy pieces, seams: copy seams }]))
 }
 
 pub fn stripe(on: Mark, along: List<Int>? = none, across: List<Int>? = none) -> Stripe {
   Stripe { piece: on.piece, hand: on.hand, x: on.x, y: on.y, along, across }
 }
 
-// One garment, on a plaid that repeats every 4 cells both ways.
-pub fn striped_order(
-  width: Int,
-  pieces: [Piece],
-  stripes: [Stripe],
-  seams: [Seam] = [],
-) -> Frozen<Order> {
-  size = Pattern {
-    name: "S",
-    count: 1,
-    pieces: copy pieces,
-    seams: copy seams,
-    stripes: copy stripes,
-  }
+pub fn plain_cloth(width: Int) -> Cloth { Cloth { width } }
 
-  Frozen.of(Order(Cloth { width, plaid: Plaid { along: 4, across: 4 } }, [size]))
+pub fn plaid_cloth(width: Int, along: Int, across: Int) -> Cloth {
+  Cloth { width, plaid: Plaid { along, across } }
+}
+
+// The size S, which is the only one in most tests' mixes.
+pub fn size_s(
+  pieces: [Piece],
+  count: Int = 1,
+  seams: [Seam] = [],
+  stripes: [Stripe] = [],
+) -> Pattern {
+  Pattern { name: "S", count, pieces: copy pieces, seams: copy seams, stripes: copy stripes }
+}
+
+// An order for the size S alone.
+pub fn order_of(
+  cloth: Cloth,
+  pieces: [Piece],
+  count: Int = 1,
+  seams: [Seam] = [],
+  stripes: [Stripe] = [],
+) -> Frozen<Order> {
+  Frozen.of(Order(cloth, [size_s(pieces, count, seams, stripes)]))
 }
 
 // A pair that narrows from `width` cells at one end to `end_width` at the other.
@@ -79,8 +77,7 @@ pub fn plaid_shirts(width: Int, along: Int, across: Int, stripes: [Stripe] = [])
     seams.push(Seam { a: mark("front", 10, 3, hand), b: mark("pocket", 0, 0, hand) })
   }
 
-  cloth = Cloth { width, plaid: Plaid { along, across } }
-  Order(cloth, [Pattern { name: "S", count: 6, pieces, seams, stripes: copy stripes }])
+  order_of(plaid_cloth(width, along, across), pieces, 6, seams, stripes).value
 }
 
 // A ragged piece of up to `max_side` cells each way, which may have holes and loose parts.

@@ -7,7 +7,8 @@ import ./model {
 import ./order { Cloth, Origin, Pattern, Piece, Plaid, Seam, Stripe }
 import ./protocol { Placement }
 import ./samples {
-  mark, panel, piece, random_cloth, random_mark, random_piece, random_size, stripe,
+  mark, panel, piece, plaid_cloth, plain_cloth, random_cloth, random_mark, random_piece,
+  random_size, size_s, stripe,
 }
 
 // What the cutter has asked for in one call, and has been sent.
@@ -15,6 +16,18 @@ data Trial { nest: Nest, pins: List<Placement> = [], markers: List<Marker> = [] 
 
 fn Session.ask(edit self, request: Request) -> List<Event> {
   @answer(protocol.parse_request(json.encode(request)))
+}
+
+// Searches until every call rests, and returns what the cutter is sent meanwhile.
+fn Session.search_to_rest(edit self) -> List<Event> {
+  var events = List<Event>()
+  while @is_searching() { events.append(@advance() else panic("canceled")) }
+  events
+}
+
+// The call "a".
+fn nest_of(cloth: Cloth, size: Pattern, patience: Int? = none) -> Nest {
+  Nest { call: "a", cloth, sizes: [size], patience }
 }
 
 // Gives the mix any origin, and up to three stripes in each size. They may leave it no layout.
@@ -153,17 +166,16 @@ test "every layout follows the spec, whatever the cutter pins" (seed: u32) {
 
 // Searches until the session's one call rests. `events` are those that it has sent so far. Returns
 // the last layout's length, and why it rests.
-fn Session.settle(edit self, take events: List<Event>) -> (Int, call.Rest) {
-  while @is_searching() { events.append(@advance() else panic("canceled")) }
-  [.., :layout(best), :resting(resting)] = events else panic("the call didn't rest")
+fn Session.settle(edit self, events: [Event]) -> (Int, call.Rest) {
+  sent = events + @search_to_rest()
+  [.., :layout(best), :resting(resting)] = sent else panic("the call didn't rest")
   (best.length, resting.why)
 }
 
 test "a piece that's pinned at a turn is only as long as it lies" {
   pieces = [piece("bar", "######", [0, 90]), piece("button", "#")]
-  sizes: List<Pattern> = [Pattern { name: "S", count: 1, pieces }]
   var session = Session()
-  _ = session.ask(:nest(Nest { call: "a", cloth: Cloth { width: 6 }, sizes, patience: 100 }))
+  _ = session.ask(:nest(nest_of(plain_cloth(6), size_s(pieces), patience: 100)))
   bar = Placement { size: "S", garment: 1, piece: "bar", hand: :single, x: 3, y: 0, turn: 90 }
   events = session.ask(:pin(Pins { call: "a", pieces: [bar] }))
   expect session.settle(events) == (4, call.Rest.shortest_possible)
@@ -176,12 +188,8 @@ fn tiny_nest(edit rng: random.Rng) -> Nest {
   pieces[1].turns.push_unique(pieces[0].turns[0])
   seam = Seam { a: random_mark(edit rng, pieces[0]), b: random_mark(edit rng, pieces[1]) }
   plaid = Plaid { along: rng.between(1, 3), across: rng.between(1, 2) }
-  Nest {
-    call: "a",
-    cloth: Cloth { width: rng.between(5, 7), plaid: if rng.chance(0.5) { plaid } else { none } },
-    sizes: [Pattern { name: "S", count: 1, pieces, seams: [seam] }],
-    patience: 20,
-  }
+  cloth = Cloth { width: rng.between(5, 7), plaid: if rng.chance(0.5) { plaid } else { none } }
+  nest_of(cloth, size_s(pieces, seams: [seam]), patience: 20)
 }
 
 test "a call only rests at `shortest_possible` if no layout is shorter" (seed: u32) {
@@ -223,13 +231,6 @@ fn expect_near(shortest: Int, nest: Nest, pins: [Placement], edit rng: random.Rn
   expect best.length <= enough
 }
 
-fn nest_of(cloth: Cloth, pieces: [Piece], stripes: [Stripe] = []) -> Nest {
-  sizes: List<Pattern> = [
-    Pattern { name: "S", count: 1, pieces: copy pieces, stripes: copy stripes },
-  ]
-  Nest { call: "a", cloth, sizes, patience: none }
-}
-
 // Tries each way across the cloth for two unturned pieces with one run in each row, and pushes the
 // second up against the first.
 fn shortest_in_order(width: Int, first: Piece, second: Piece) -> Int {
@@ -257,7 +258,7 @@ test "two tapered panels come within 5% of their shortest length" (seed: u32) {
   (a, b) = (pieces[0], pieces[1])
   width = rng.between(max(a.rows.size, b.rows.size), a.rows.size + b.rows.size)
   shortest = min(shortest_in_order(width, a, b), shortest_in_order(width, b, a))
-  expect_near(shortest, nest_of(Cloth { width }, pieces), [], edit rng)
+  expect_near(shortest, nest_of(plain_cloth(width), size_s(pieces)), [], edit rng)
 }
 
 test "two striped blocks of a row find their places, whenever the rest are pinned" (seed: u32) {
@@ -277,7 +278,7 @@ test "two striped blocks of a row find their places, whenever the rest are pinne
     x += length
   }
 
-  nest = nest_of(Cloth { width: rows, plaid: Plaid { along, across: 1 } }, pieces, stripes)
+  nest = nest_of(plaid_cloth(rows, along, 1), size_s(pieces, stripes: stripes))
   expect_near(x, nest, pins, edit rng)
 }
 
@@ -285,7 +286,7 @@ test "two sewn blocks find their places before a pin, whichever block they're se
   var rng = random.new(seed)
   (along, a, b) = (rng.between(2, 16), rng.between(16, 60), rng.between(16, 60))
   pieces = [piece("a", "#".repeat(a)), piece("b", "#".repeat(b)), piece("c", "#".repeat(16))]
-  var nest = nest_of(Cloth { width: 1, plaid: Plaid { along, across: 1 } }, pieces)
+  var nest = nest_of(plaid_cloth(1, along, 1), size_s(pieces))
 
   // Each seam matches when the blocks lie end to end, in that order.
   a_to_b = Seam { a: mark("a", a % along, 0), b: mark("b", 0, 0) }
@@ -370,9 +371,8 @@ test "a mix or a pin is refused just when it has no layout" (seed: u32) {
 // All that the cutter is sent, until the call rests.
 fn events_for(nest: Nest) -> List<Event> {
   var session = Session()
-  var events = session.ask(:nest(nest))
-  while session.is_searching() { events.append(session.advance() else panic("canceled")) }
-  events
+  reply = session.ask(:nest(nest))
+  reply + session.search_to_rest()
 }
 
 test "an origin changes nothing without stripes, and stripes change nothing on plain cloth" (
