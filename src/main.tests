@@ -5,9 +5,11 @@ import random
 import tasks
 import server/scenarios { checkpoint, close, send_sigterm, wait, write_bytes, write_bytes_until }
 import ./model
-import ./order { Cloth, Pattern, Piece, Plaid, Stripe }
-import ./protocol { Event, Marker, Nest, Placement, Request, Resting }
-import ./samples { mark, panel, stripe }
+import ./order { Cloth, Hand, Origin, Pattern, Piece, Plaid, Seam, Stripe }
+import ./protocol { Event, Marker, Placement, Resting }
+import ./samples { mark, panel, piece, plaid_cloth, plain_cloth, size_s, stripe }
+import ./scenes/mixes { bars, cuffs, skirts, square, squares, striped_skirts }
+import ./scenes/requests { accept, cancel, from, nest, pin, placed }
 
 fn with_server(scenario: fn()) {
   scenarios.run(main, settings: ["--listen", "127.0.0.1:8090"], scenario)
@@ -17,15 +19,6 @@ fn with_server(scenario: fn()) {
 fn send(connection: Str, lines: [Text]) -> List<Text> {
   reply = write_bytes(connection, lines.map(line => "{line}\n").join(""), 1s)
   reply.bytes().utf8_lossy().lines().map(line => copy line)
-}
-
-// A request for `count` pairs of cuffs, on a cloth that's two cells wide.
-fn cuffs(call: Str, count: Int) -> Text {
-  `{"op":"nest","call":"`
-    + call
-    + `","cloth":{"width":2},"sizes":[{"name":"S","count":`
-    + "{count}"
-    + `,"pieces":[{"name":"cuff","pair":true,"rows":["##"]}]}]}`
 }
 
 test "a call is answered with a layout" with scenarios {
@@ -40,56 +33,32 @@ test "a call is answered with a layout" with scenarios {
   })
 }
 
-// A request for bars whose first layout is 7 long. They fit in 6 with no waste, or with
-// `has_spare_row` they still need 6, but the search can't tell that and goes on.
-fn bars(call: Str, has_spare_row: Bool = false, more: Str = "") -> Text {
-  width = if has_spare_row { 5 } else { 4 }
-  `{"op":"nest","call":"`
-    + call
-    + `","cloth":{"width":`
-    + "{width}"
-    + `},"sizes":[`
-    + `{"name":"L","count":2,"pieces":[{"name":"bar","rows":["###","###"]}]},`
-    + `{"name":"S","count":3,"pieces":[{"name":"bar","rows":["##","##"]}]}]`
-    + more
-    + "}"
-}
-
 fn layouts_in(lines: [Text], call: Str) -> List<Marker> {
   lines.filter_map(line => {
     if json.decode<Event>(line) is :layout(marker) and marker.call == call { marker } else { none }
   })
 }
 
-fn accept(call: Str, layout: Int) -> Text {
-  `{"op":"accept","call":"` + call + `","layout":` + "{layout}}"
-}
-
-fn cancel(call: Str) -> Text { `{"op":"cancel","call":"` + call + `"}` }
-
 fn refusal(call: Str, reason: Str) -> List<Text> {
   [`{"event":"refused","call":"` + call + `","reason":"` + reason + `"}`]
 }
 
-const skirts: [u8] = embed "../examples/skirts.jsonl"
-
 test "the README's example does as it says" with scenarios {
   with_server(() => {
-    :nest(nest) = protocol.parse_request(skirts) else panic("the example isn't a nest")
-    lines = send("ann", [skirts.utf8_lossy().trim()])
+    :nest(asked) = protocol.parse_request(skirts()) else panic("the example isn't a nest")
+    lines = send("ann", [skirts()])
     expect lines[0] == `{"event":"started","call":"two-small","pieces":8,"area":106}`
     layouts = layouts_in(lines, "two-small")
     expect layouts.map(marker => marker.length) == [20, 12]
-    expect layouts.all(marker => model.broken_rule(nest, [], marker) is none)
+    expect layouts.all(marker => model.broken_rule(asked, [], marker) is none)
   })
 }
 
 test "a piece that lists no turns isn't turned" with scenarios {
   with_server(() => {
     _ = send("ann", [cuffs("a", 1)])
-    cuff = `{"size":"S","garment":1,"piece":"cuff","hand":"left","x":0,"y":0,"turn":`
-    expect send("ann", [`{"op":"pin","call":"a","pieces":[` + cuff + "{each(90, 180, 270)}}]}"])[0]
-      .contains("it may not be turned that way")
+    cuff = Placement { ..placed("cuff", 0, 0), hand: :left, turn: each(90, 180, 270) }
+    expect send("ann", [pin("a", [cuff])])[0].contains("it may not be turned that way")
   })
 }
 
@@ -107,7 +76,7 @@ test "accepting a layout repeats it, and ends just that call" with scenarios {
 
 test "shorter layouts stream back for several calls at once" with scenarios {
   with_server(() => {
-    lines = send("ann", [bars("a"), bars("b", has_spare_row: true, more: `,"patience":50`)])
+    lines = send("ann", [bars("a"), bars("b", has_spare_row: true, patience: 50)])
     for call in ["a", "b"] {
       expect layouts_in(lines, call).map(marker => (marker.layout, marker.length))
         == [(1, 7), (2, 6)]
@@ -151,12 +120,13 @@ test "a search that would go on forever ends with its connection" with scenarios
 
 test "a pin is answered with a layout that keeps it, and the search goes on" with scenarios {
   with_server(() => {
-    _ = send("ann", [bars("a", more: `,"patience":50`)])
-    bar = `{"size":"S","garment":2,"piece":"bar","hand":"single","x":3,"y":1,"turn":0}`
-    lines = send("ann", [`{"op":"pin","call":"a","pieces":[` + bar + "]}"])
+    _ = send("ann", [bars("a", patience: 50)])
+    bar = placed("bar", 3, 1, garment: 2)
+    lines = send("ann", [pin("a", [bar])])
     expect lines[0] == `{"event":"pinned","call":"a"}`
-    expect layouts_in(lines, "a")[0].layout == 3 and layouts_in(lines, "a").size > 1
-    expect lines[1..lines.size - 1].all(line => line.contains(bar))
+    layouts = layouts_in(lines, "a")
+    expect layouts[0].layout == 3 and layouts.size > 1 and layouts.size == lines.size - 2
+    expect layouts.all(marker => marker.pieces.has(bar))
     expect send("ann", [accept("a", 2)]) == refusal("a", "layout 2 isn't on offer")
   })
 }
@@ -201,7 +171,7 @@ test "only a connection with no open call is closed for being idle" with scenari
 test "a mistaken request is refused, and the connection stays open" with scenarios {
   with_server(() => {
     expect send("ann", [cuffs("a", 0)]) == refusal("a", "a mix has 1 to 500 pieces to cut")
-    expect send("ann", [cuffs("a", -1)])
+    expect send("ann", [cuffs("a", 1).replace(`"count":1`, `"count":-1`)])
       == [`{"event":"refused","call":"a","reason":"\"sizes[0].count\": must be 0 to 500"}`]
     expect send("ann", [cuffs("a", 1).replace("pair", "piar")])[0].contains("piar")
     expect send("ann", [`{"op":"nest","call":7}`])[0].starts_with(`{"event":"refused","reason":`)
@@ -244,16 +214,10 @@ test "a cutter with no open call who stops reading for a minute is disconnected"
   })
 }
 
-// The call "c", for one size and with no `patience`.
-fn nest_of(cloth: Cloth, pieces: [Piece], count: Int = 1, stripes: [Stripe] = []) -> Text {
-  sizes: List<Pattern> = [Pattern { name: "S", count, pieces: copy pieces, stripes: copy stripes }]
-  json.encode(Request.nest(Nest { call: "c", cloth, sizes, patience: none }))
-}
-
 // Two of this mix's layouts are more than the network holds.
-fn many_panels() -> Text {
+fn many_panels(call: Str) -> Text {
   a = Piece { ..panel("a", 30, 37, 24, is_at_start: true), pair: true, turns: [0, 180] }
-  nest_of(Cloth { width: 150 }, [a], count: 250)
+  nest(call, plain_cloth(150), [size_s([a], count: 250)])
 }
 
 // The lines that have arrived in full.
@@ -265,7 +229,7 @@ fn whole_lines(bytes: [u8]) -> List<Text> {
 test "a cutter who reads nothing for two minutes can still accept a layout" with scenarios {
   set_time_limit(120s)
   with_server(() => {
-    _ = write_bytes("ann", many_panels() + "\n", 0s)
+    _ = write_bytes("ann", many_panels("c") + "\n", 0s)
     wait(2m)
     backlog = write_bytes_until("ann", "", 10s, reply => reply.contains(`"layout":4`))
     expect not backlog.is_closed()
@@ -300,7 +264,8 @@ fn Cutter.catch_up(edit self) -> Bool {
 // A layout of this call is more than the network holds. It rests at once, so its replies don't
 // depend on timing.
 fn large_call(call: Str) -> Text {
-  cuffs(call, 200).replace(`"S"`, `"` + "S".repeat(64) + `"`).replace("cuff", "cuff".repeat(16))
+  pieces: List<Piece> = [piece("cuff".repeat(16), "##", pair: true)]
+  nest(call, plain_cloth(2), [Pattern { name: "S".repeat(64), count: 200, pieces }])
 }
 
 type Slot = Int where 0 <= it <= 1
@@ -310,7 +275,7 @@ type Act = open(Slot) | pin(Slot) | accept(Slot) | cancel(Slot) | press_enter | 
 fn Act.line(self) -> Text? {
   match self {
     :open(slot) => large_call("{slot}")
-    :pin(slot) => `{"op":"pin","call":"` + "{slot}" + `","pieces":[]}`
+    :pin(slot) => pin("{slot}", [])
     :accept(slot) => accept("{slot}", 1)
     :cancel(slot) => cancel("{slot}")
     :press_enter => ""
@@ -361,7 +326,7 @@ test "a cutter who has closed their side and isn't reading is disconnected" with
 test "a cutter who isn't reading holds up neither another cutter nor a shutdown" with scenarios {
   set_time_limit(120s)
   with_server(() => {
-    _ = write_bytes("ann", many_panels() + "\n", 0s)
+    _ = write_bytes("ann", many_panels("c") + "\n", 0s)
 
     // A search that went on would keep the simulated clock from ever getting through the hour.
     wait(each(5s, 1h))
@@ -412,32 +377,25 @@ test "a shutdown doesn't wait for a cutter" with scenarios {
   })
 }
 
-const square = `"rows":["###","###","###"]`
-const front = `{"name":"front",` + square + "}"
-const checks = `,"plaid":{"along":4,"across":4}`
+// A plaid that repeats every 4 cells both ways.
+fn checks(width: Int) -> Cloth { plaid_cloth(width, 4, 4) }
 
-// A request for one size. `size` has its fields, after its name and count.
-fn mix(width: Int, size: Str, plaid: Str = checks, count: Int = 1) -> Text {
-  `{"op":"nest","call":"a","patience":20000,"cloth":{"width":`
-    + "{width}{plaid}"
-    + `},"sizes":[{"name":"S","count":`
-    + "{count},{size}}]}"
+// Square fronts, each with its centre on these stripes.
+fn centred_fronts(along: List<Int>? = none, across: List<Int>? = none, count: Int = 1) -> Pattern {
+  size_s([square("front")], count, stripes: [stripe(mark("front", 1, 1), along, across)])
 }
 
-fn centre(piece: Str, lists: Str) -> Text { `{"piece":"` + piece + `","x":1,"y":1,` + lists + "}" }
-
-fn one_piece(piece: Str, stripes: [Text]) -> Text {
-  `"pieces":[` + piece + `],"stripes":[` + stripes.join(",") + "]"
-}
+// The call "a", with enough patience to find these tests' shortest layouts.
+fn patient(cloth: Cloth, size: Pattern) -> Text { nest("a", cloth, [size], patience: 20_000) }
 
 // Opens the call and returns its layouts once it rests. They all have to follow the model's rules.
 fn layouts_for(request: Text) -> List<Marker> {
-  :nest(nest) = protocol.parse_request(request) else panic("that isn't a nest")
+  :nest(asked) = protocol.parse_request(request) else panic("that isn't a nest")
   reply = write_bytes_until("ann", request + "\n", 10s, sent => sent.contains("resting"))
   lines = reply.bytes().utf8_lossy().lines().map(line => copy line)
   expect lines[lines.size - 1].contains("resting")
   layouts = layouts_in(lines, "a")
-  expect layouts.all(marker => model.broken_rule(nest, [], marker) is none)
+  expect layouts.all(marker => model.broken_rule(asked, [], marker) is none)
   layouts
 }
 
@@ -452,40 +410,36 @@ fn is_refused(request: Text) -> Bool {
   send("ann", [request]) is [line] and line.starts_with(`{"event":"refused","call":"a",`)
 }
 
-fn centred_front() -> Text {
-  one_piece(front, [centre("front", `"along":[0],"across":[0]`)])
-}
-
 test "a mark is put on its stripes, which count from the origin" with scenarios {
   with_server(() => {
-    expect outcome_of(mix(6, centred_front())) == (6, [(3, 3)])
-    moved = `,"plaid":{"along":4,"across":4,"origin":{"x":1,"y":2}}`
-    expect outcome_of(mix(6, centred_front(), moved)) == (3, [(0, 1)])
-    expect outcome_of(mix(6, centred_front(), plaid: "")).0 == 3
-    expect send("ann", [mix(5, centred_front())])
+    front = centred_fronts([0], [0])
+    expect outcome_of(patient(checks(6), front)) == (6, [(3, 3)])
+    shifted = Plaid { along: 4, across: 4, origin: Origin { x: 1, y: 2 } }
+    expect outcome_of(patient(Cloth { width: 6, plaid: shifted }, front)) == (3, [(0, 1)])
+    expect outcome_of(patient(plain_cloth(6), front)).0 == 3
+    expect send("ann", [patient(checks(5), front)])
       == refusal("a", "no layout has the front of garment 1 in size S on its stripes")
   })
 }
 
 test "garments may use different stripes of a list" with scenarios {
   with_server(() => {
-    one = outcome_of(mix(6, one_piece(front, [centre("front", `"across":[1]`)]), count: 2))
+    one = outcome_of(patient(checks(6), centred_fronts(across: [1], count: 2)))
     expect one.0 == 6 and one.1.sorted() == [(0, 0), (3, 0)]
-    two = outcome_of(mix(6, one_piece(front, [centre("front", `"across":[0,1]`)]), count: 2))
+    two = outcome_of(patient(checks(6), centred_fronts(across: [0, 1], count: 2)))
     expect two.0 == 3 and two.1.sorted() == [(0, 0), (0, 3)]
   })
 }
 
 test "a stripe's mark is mirrored with a right piece" with scenarios {
   with_server(() => {
-    side = `{"name":"side","pair":true,"rows":["###","#.."],"turns":[0]}`
-    stripes = ["left", "right"].map(
-      hand => `{"piece":"side","hand":"` + hand + `","x":0,"y":1,"across":[1]}`
-    )
-    expect send("ann", [mix(2, one_piece(side, stripes))])
+    side = piece("side", "###/#..", pair: true)
+    stripes = [Hand.left, :right].map(hand => stripe(mark("side", 0, 1, hand), across: [1]))
+    expect send("ann", [patient(checks(2), size_s([side], stripes: stripes))])
       == refusal("a", "no layout has the right side of garment 1 in size S on its stripes")
 
-    layouts = layouts_for(mix(2, one_piece(side.replace("[0]", "[0,180]"), stripes)))
+    turnable = Piece { ..side, turns: [0, 180] }
+    layouts = layouts_for(patient(checks(2), size_s([turnable], stripes: stripes)))
     expect layouts.all(marker => marker.pieces.map(piece => piece.turn) == [0, 180])
     expect layouts.last()?.length == 6
   })
@@ -493,42 +447,35 @@ test "a stripe's mark is mirrored with a right piece" with scenarios {
 
 test "stripes keep the cloth's directions when a piece is turned" with scenarios {
   with_server(() => {
-    band = `{"name":"band","rows":["###"],"turns":[90]}`
-    stripe = `{"piece":"band","x":2,"y":0,"along":[2],"across":[3]}`
-    expect outcome_of(mix(4, one_piece(band, [stripe]))) == (3, [(2, 1)])
+    band = size_s([piece("band", "###", [90])], stripes: [stripe(mark("band", 2, 0), [2], [3])])
+    expect outcome_of(patient(checks(4), band)) == (3, [(2, 1)])
   })
 }
 
-fn sewn_squares(back_stripes: [Text] = []) -> Text {
-  stripes = [centre("front", `"along":[1],"across":[1]`)] + back_stripes
-  seams = `,"seams":[{"a":{"piece":"front","x":2,"y":0},"b":{"piece":"back","x":0,"y":0}}]`
-  mix(7, one_piece(front + `,{"name":"back",` + square + "}", stripes) + seams)
+// A front with its centre on a stripe each way, and a back that's sewn to it.
+fn sewn_squares(back_along: List<Int>? = none) -> Text {
+  var size = centred_fronts([1], [1])
+  size.pieces.push(square("back"))
+  size.seams.push(Seam { a: mark("front", 2, 0), b: mark("back", 0, 0) })
+  if back_along is not none { size.stripes.push(stripe(mark("back", 1, 1), back_along)) }
+  patient(checks(7), size)
 }
 
 test "a stripe binds the pieces that seams lead to" with scenarios {
   with_server(() => {
     (length, corners) = outcome_of(sewn_squares())
     expect length == 5 and (corners == [(0, 0), (2, 4)] or corners == [(0, 4), (2, 0)])
-    expect is_refused(sewn_squares([centre("back", `"along":[0]`)]))
-    expect outcome_of(sewn_squares([centre("back", `"along":[0,3]`)])).0 == 5
+    expect is_refused(sewn_squares(back_along: [0]))
+    expect outcome_of(sewn_squares(back_along: [0, 3])).0 == 5
   })
-}
-
-fn pin(piece: Str, x: Int, y: Int) -> Text {
-  `{"op":"pin","call":"a","pieces":[{"size":"S","garment":1,"hand":"single","turn":0,"piece":"`
-    + piece
-    + `","x":`
-    + "{x}"
-    + `,"y":`
-    + "{y}}]}"
 }
 
 test "a pin has to leave every piece on its stripes" with scenarios {
   with_server(() => {
     _ = layouts_for(sewn_squares())
-    expect is_refused(pin("front", 1, 0))
-    expect is_refused(pin("back", 3, 4))
-    lines = send("ann", [pin("back", 6, 0)])
+    expect is_refused(pin("a", [placed("front", 1, 0)]))
+    expect is_refused(pin("a", [placed("back", 3, 4)]))
+    lines = send("ann", [pin("a", [placed("back", 6, 0)])])
     expect lines[0] == `{"event":"pinned","call":"a"}`
     expect layouts_in(lines, "a").last()?.length == 9
   })
@@ -536,7 +483,7 @@ test "a pin has to leave every piece on its stripes" with scenarios {
 
 test "a mistaken stripe or origin is refused, and the connection stays open" with scenarios {
   with_server(() => {
-    request = mix(6, centred_front())
+    request = patient(checks(6), centred_fronts([0], [0]))
     for (sound, mistaken) in [
       (`"along":[0]`, `"along":[4]`),
       (`"along":[0]`, `"along":[-1]`),
@@ -558,15 +505,13 @@ test "a mistaken stripe or origin is refused, and the connection stays open" wit
 
 test "a mix may have 4,000 stripes, and no more" with scenarios {
   with_server(() => {
-    (dot, stripe) = (`{"name":"dot","rows":["#"]}`, `{"piece":"dot","x":0,"y":0,"across":[1]}`)
-    expect is_refused(mix(6, one_piece(dot, List.filled(9, copy stripe)), count: 500))
-    request = mix(6, one_piece(dot, List.filled(8, copy stripe)), count: 500)
+    (dot, on_dot) = (piece("dot", "#"), stripe(mark("dot", 0, 0), across: [1]))
+    expect is_refused(patient(checks(6), size_s([dot], 500, stripes: List.filled(9, on_dot))))
+    request = patient(checks(6), size_s([dot], 500, stripes: List.filled(8, on_dot)))
     (length, corners) = outcome_of(request)
     expect length == 250 and corners.size == 500 and corners.all(((_, y)) => y is 1 | 5)
   })
 }
-
-const striped_skirts: [u8] = embed "../examples/stripes.jsonl"
 
 test "stripes cost the cloth that the README says" with scenarios {
   with_server(() => {
@@ -578,18 +523,10 @@ test "stripes cost the cloth that the README says" with scenarios {
       (lists, 188, 180),
     )
 
-    layouts = layouts_for(striped_skirts.utf8_lossy().trim().replace(lists, changed))
+    layouts = layouts_for(striped_skirts().replace(lists, changed))
     expect layouts[0].length == first and layouts.last()?.length == last
   })
 }
-
-fn squares(call: Str, count: Int = 1) -> Text {
-  mix(3, one_piece(front, []), plaid: "", count: count)
-    .replace(`"call":"a"`, `"call":"` + call + `"`)
-}
-
-// Adds a `start`, which may be any JSON, to the request.
-fn from(start: Str, request: Str) -> Text { request.trim_suffix("}") + `,"start":` + start + "}" }
 
 fn accepted_by(request: Text) -> Marker {
   [line] = send("ann", [request]) else panic("an accept has one reply")
@@ -738,7 +675,7 @@ test "cutters who accept at once each get their own start" with scenarios {
 
 test "an earlier layout is moved as a whole" with scenarios {
   with_server(() => {
-    layouts = layouts_in(send("ann", [skirts.utf8_lossy().trim()]), "two-small")
+    layouts = layouts_in(send("ann", [skirts()]), "two-small")
     expect layouts.map(marker => (marker.length, marker.pieces.size)) == [(20, 8), (12, 8)]
     pieces = layouts[0].pieces.map(piece => Placement { ..piece, x: piece.x + 40 })
     expect accepted_by(from("40", accept("two-small", 1)))
@@ -765,14 +702,14 @@ test "only an accept takes a start" with scenarios {
     expect send("ann", [accept("a", 1)]) == refusal("a", "no such call is open")
     _ = send("ann", [squares("a")])
     expect is_refused(from("4", cancel("a")))
-    expect is_refused(from("4", pin("front", 1, 0)))
+    expect is_refused(from("4", pin("a", [placed("front", 1, 0)])))
     expect cut_by(accept("a", 1)) == (3, [(0, 0)])
   })
 }
 
 test "a start that would move a pinned piece is refused" with scenarios {
   with_server(() => {
-    _ = send("ann", [squares("a"), pin("front", 7, 0)])
+    _ = send("ann", [squares("a"), pin("a", [placed("front", 7, 0)])])
     expect send("ann", [from(each("1", "7", "120"), accept("a", 2))]) == refusal(
       "a",
       "a `start` would move the front of garment 1 in size S, which is pinned, "
@@ -785,15 +722,15 @@ test "a start that would move a pinned piece is refused" with scenarios {
 
 test "a pin that was refused, or an empty list of them, doesn't rule out a start" with scenarios {
   with_server(() => {
-    _ = send("ann", [squares("a"), `{"op":"pin","call":"a","pieces":[]}`])
-    expect is_refused(pin("front", 0, 1))
+    _ = send("ann", [squares("a"), pin("a", [])])
+    expect is_refused(pin("a", [placed("front", 0, 1)]))
     expect cut_by(from("4", accept("a", 1))) == (7, [(4, 0)])
   })
 }
 
 test "a start that would take a mark off its stripes is refused" with scenarios {
   with_server(() => {
-    _ = layouts_for(mix(3, one_piece(front, [centre("front", `"along":[0,1]`)])))
+    _ = layouts_for(patient(checks(3), centred_fronts(along: [0, 1])))
     expect send("ann", [from("121", accept("a", 1))]) == refusal(
       "a",
       "a `start` of 121 would take the front of garment 1 in size S off its stripes, so use 123",
@@ -808,8 +745,7 @@ test "a start that would take a mark off its stripes is refused" with scenarios 
 test "a refusal never suggests a start that's past the limit" with scenarios {
   with_server(() => {
     (repeat, advice) = each((4, "use 2000000"), (3, "lay this mix earlier on the roll"))
-    plaid = `,"plaid":{"across":4,"along":` + "{repeat}}"
-    _ = layouts_for(mix(3, one_piece(front, [centre("front", `"along":[1]`)]), plaid))
+    _ = layouts_for(patient(plaid_cloth(3, repeat, 4), centred_fronts(along: [1])))
     expect send("ann", [from("1999999", accept("a", 1))]) == refusal(
       "a",
       "a `start` of 1999999 would take the front of garment 1 in size S off its stripes, "
@@ -821,11 +757,11 @@ test "a refusal never suggests a start that's past the limit" with scenarios {
 test "the README's mixes lie end to end as it says" with scenarios {
   with_server(() => {
     for (start, length) in [("5", 17), ("17", 29)] {
-      _ = send("ann", [skirts.utf8_lossy().trim()])
+      _ = send("ann", [skirts()])
       expect accepted_by(from(start, accept("two-small", 2))).length == length
     }
 
-    _ = layouts_for(striped_skirts.utf8_lossy().trim())
+    _ = layouts_for(striped_skirts())
     expect send("ann", [from("29", accept("a", 1))])[0].contains("so use 32")
     expect accepted_by(from("32", accept("a", 1))).length == 32 + 188
   })
@@ -845,27 +781,28 @@ fn layout_of_length(length: Int, lines: [Text]) -> Marker {
 test "two panels each go to their own edge of the cloth, if that saves some" with scenarios {
   a = panel("a", 30, 37, 24, is_at_start: true)
   b = panel("b", 25, 50, 26, is_at_start: false)
-  pair = `{"op":"nest","call":"c","cloth":{"width":3},"sizes":[{"name":"S","count":1,`
-    + `"pieces":[{"name":"p","pair":true,"turns":[270],"rows":["..#","##.","###"]}]}]}`
-  (request, length) = each((nest_of(Cloth { width: 75 }, [a, b]), 40), (pair, 4))
+  pair = piece("p", "..#/##./###", [270], pair: true)
+  (request, length) = each(
+    (nest("c", plain_cloth(75), [size_s([a, b])]), 40),
+    (nest("c", plain_cloth(3), [size_s([pair])]), 4),
+  )
+
   with_server(() => {
-    :nest(nest) = protocol.parse_request(request) else panic("that isn't a nest")
-    expect model.broken_rule(nest, [], layout_of_length(length, [request])) is none
+    :nest(asked) = protocol.parse_request(request) else panic("that isn't a nest")
+    expect model.broken_rule(asked, [], layout_of_length(length, [request])) is none
   })
 }
 
 // Solid blocks `a`, `b` and `c` of these lengths, with `a` starting on stripe 0 and `b` on
 // stripe 1.
-fn blocks(cloth: Cloth, rows: Int, lengths: [Int; 3]) -> Text {
+fn blocks(rows: Int, lengths: [Int; 3]) -> Pattern {
   pieces = List.filled_by(3, i => {
     Piece { name: ["a", "b", "c"][i], rows: List.filled(rows, "#".repeat(lengths[i])) }
   })
 
   stripes = [stripe(mark("a", 0, 0), along: [0]), stripe(mark("b", 0, 0), along: [1])]
-  nest_of(cloth, pieces, stripes: stripes)
+  size_s(pieces, stripes: stripes)
 }
-
-fn pin_of_c(x: Int) -> Text { pin("c", x, 0).replace(`"call":"a"`, `"call":"c"`) }
 
 // Sends the lines, and returns the length and each piece's `x` at which the call is the shortest
 // possible. It waits as long as `layout_of_length` does.
@@ -879,16 +816,16 @@ fn shortest_after(requests: Str) -> (Int, List<Int>)? {
 test "two striped blocks change places to fit before a pin, whenever it arrives" with scenarios {
   set_time_limit(120s)
   with_server(() => {
-    cloth = Cloth { width: 57, plaid: Plaid { along: 8, across: 8 } }
-    _ = write_bytes("ann", blocks(cloth, 50, [25, 40, 10]) + "\n", 0s)
+    request = nest("c", plaid_cloth(57, 8, 8), [blocks(50, [25, 40, 10])])
+    _ = write_bytes("ann", request + "\n", 0s)
     wait(each(0ms, 10ms, 100ms))
-    expect shortest_after(pin_of_c(66) + "\n") == (76, [0, 25, 66])
+    expect shortest_after(pin("c", [placed("c", 66, 0)]) + "\n") == (76, [0, 25, 66])
   })
 }
 
 test "two striped blocks change places to fit before a pin that's sent with them" with scenarios {
   with_server(() => {
-    cloth = Cloth { width: 1, plaid: Plaid { along: 4, across: 1 } }
-    expect shortest_after("{blocks(cloth, 1, [5, 8, 2])}\n{pin_of_c(13)}\n") == (15, [0, 5, 13])
+    request = nest("c", plaid_cloth(1, 4, 1), [blocks(1, [5, 8, 2])])
+    expect shortest_after("{request}\n{pin("c", [placed("c", 13, 0)])}\n") == (15, [0, 5, 13])
   })
 }
