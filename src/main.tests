@@ -3,23 +3,17 @@ import json
 import net
 import random
 import tasks
-import server/scenarios { checkpoint, close, send_sigterm, wait, write_bytes, write_bytes_until }
-import ./model
+import server/scenarios { checkpoint, close, send_sigterm, wait, write_bytes }
 import ./order { Cloth, Hand, Origin, Pattern, Piece, Plaid, Seam, Stripe }
 import ./protocol { Event, Marker, Placement, Resting }
 import ./samples { mark, panel, piece, plaid_cloth, plain_cloth, size_s, stripe }
+import ./scenes/client {
+  Heard, accepted_by, bye, checked_layouts_in, cut_by, events_in, exchange, is_refused,
+  layouts_at_rest, layouts_in, length_and_corners, refusal, search_until, send, send_only,
+  whole_lines, with_server,
+}
 import ./scenes/mixes { bars, cuffs, skirts, square, squares, striped_skirts }
 import ./scenes/requests { accept, cancel, from, nest, pin, placed }
-
-fn with_server(scenario: fn()) {
-  scenarios.run(main, settings: ["--listen", "127.0.0.1:8090"], scenario)
-}
-
-// Sends lines on the named connection, which stays open, and returns the lines that come back.
-fn send(connection: Str, lines: [Text]) -> List<Text> {
-  reply = write_bytes(connection, lines.map(line => "{line}\n").join(""), 1s)
-  reply.bytes().utf8_lossy().lines().map(line => copy line)
-}
 
 test "a call is answered with a layout" with scenarios {
   with_server(() => {
@@ -33,24 +27,11 @@ test "a call is answered with a layout" with scenarios {
   })
 }
 
-fn layouts_in(lines: [Text], call: Str) -> List<Marker> {
-  lines.filter_map(line => {
-    if json.decode<Event>(line) is :layout(marker) and marker.call == call { marker } else { none }
-  })
-}
-
-fn refusal(call: Str, reason: Str) -> List<Text> {
-  [`{"event":"refused","call":"` + call + `","reason":"` + reason + `"}`]
-}
-
 test "the README's example does as it says" with scenarios {
   with_server(() => {
-    :nest(asked) = protocol.parse_request(skirts()) else panic("the example isn't a nest")
     lines = send("ann", [skirts()])
     expect lines[0] == `{"event":"started","call":"two-small","pieces":8,"area":106}`
-    layouts = layouts_in(lines, "two-small")
-    expect layouts.map(marker => marker.length) == [20, 12]
-    expect layouts.all(marker => model.broken_rule(asked, [], marker) is none)
+    expect checked_layouts_in(lines, skirts()).map(marker => marker.length) == [20, 12]
   })
 }
 
@@ -99,8 +80,7 @@ test "an earlier layout can still be accepted" with scenarios {
 
 test "a search that would go on forever ends when a layout is accepted" with scenarios {
   with_server(() => {
-    request = bars("a", has_spare_row: true) + "\n"
-    _ = write_bytes_until("ann", request, 1s, reply => reply.contains(`"layout":2`))
+    _ = search_until(`"layout":2`, [bars("a", has_spare_row: true)], 1s)
     expect send("ann", [accept("a", 2)]).map(line => line.contains("accepted")) == [true]
     wait(1h)
     expect send("ann", []).map(line => line.contains("idle")) == [true]
@@ -110,8 +90,7 @@ test "a search that would go on forever ends when a layout is accepted" with sce
 // A search that went on would keep the simulated clock from ever getting through the hour.
 test "a search that would go on forever ends with its connection" with scenarios {
   with_server(() => {
-    request = bars("a", has_spare_row: true) + "\n"
-    _ = write_bytes_until("ann", request, 1s, reply => reply.contains(`"layout":2`))
+    _ = search_until(`"layout":2`, [bars("a", has_spare_row: true)], 1s)
     close("ann")
     wait(1h)
     expect send("ann", [accept("a", 2)]) == refusal("a", "no such call is open")
@@ -162,7 +141,7 @@ test "only a connection with no open call is closed for being idle" with scenari
     wait(9m + 50s)
     expect send("bo", []) == []
     wait(20s)
-    expect send("bo", []) == [`{"event":"bye","reason":"the connection was idle for too long"}`]
+    expect exchange("bo", "") == bye("the connection was idle for too long")
     wait(1h)
     expect send("ann", [accept("a", 1)])[0].contains("accepted")
   })
@@ -187,27 +166,18 @@ test "a mistake in `op` or `call` doesn't cost the cutter their open calls" with
   })
 }
 
-test "a line of some other protocol closes the connection" with scenarios {
-  with_server(() => {
-    (line, reason) = each(("HELO", not_json), ("", blank), ("[]", no_op), (`{"call":"a"}`, no_op))
-    reply = write_bytes("ann", "{line}\n{cuffs("a", 1)}\n", 1s)
-    expect reply.bytes() == bye(reason)
-    expect reply.is_closed()
-  })
-}
-
 test "a cutter who stalls partway through a line is disconnected" with scenarios {
   with_server(() => {
     _ = send("ann", [cuffs("a", 1)])
-    expect not write_bytes("ann", `{"op":`, 50s).is_closed()
-    expect write_bytes("ann", "", 20s).is_closed()
+    expect not exchange("ann", `{"op":`, 50s).is_closed
+    expect exchange("ann", "", 20s).is_closed
   })
 }
 
 test "a cutter with no open call who stops reading for a minute is disconnected" with scenarios {
   with_server(() => {
     _ = send("ann", [large_call("a")])
-    _ = write_bytes("ann", accept("a", 1) + "\n", 0s)
+    send_only(accept("a", 1))
     (stall, is_dropped) = each((50s, false), (70s, true))
     wait(stall)
     expect write_bytes("ann", "", 1s).is_closed() == is_dropped
@@ -220,21 +190,12 @@ fn many_panels(call: Str) -> Text {
   nest(call, plain_cloth(150), [size_s([a], count: 250)])
 }
 
-// The lines that have arrived in full.
-fn whole_lines(bytes: [u8]) -> List<Text> {
-  end = bytes.find_last('\n') else return []
-  bytes[..end].utf8_lossy().lines().map(line => copy line)
-}
-
 test "a cutter who reads nothing for two minutes can still accept a layout" with scenarios {
   set_time_limit(120s)
   with_server(() => {
-    _ = write_bytes("ann", many_panels("c") + "\n", 0s)
+    send_only(many_panels("c"))
     wait(2m)
-    backlog = write_bytes_until("ann", "", 10s, reply => reply.contains(`"layout":4`))
-    expect not backlog.is_closed()
-
-    lines = whole_lines(backlog.bytes())
+    lines = search_until(`"layout":4`, [], 10s)
     expect lines[0].starts_with(`{"event":"started"`)
     layouts = layouts_in(lines, "c")
     expect layouts.map(marker => marker.layout) == List.filled_by(lines.size - 1, i => i + 1)
@@ -326,7 +287,7 @@ test "a cutter who has closed their side and isn't reading is disconnected" with
 test "a cutter who isn't reading holds up neither another cutter nor a shutdown" with scenarios {
   set_time_limit(120s)
   with_server(() => {
-    _ = write_bytes("ann", many_panels("c") + "\n", 0s)
+    send_only(many_panels("c"))
 
     // A search that went on would keep the simulated clock from ever getting through the hour.
     wait(each(5s, 1h))
@@ -335,7 +296,7 @@ test "a cutter who isn't reading holds up neither another cutter nor a shutdown"
     send_sigterm()
     expect since.exit_codes() == [0]
     expect checkpoint().at - since.at < 1000
-    expect send("bo", []) == [`{"event":"bye","reason":"the server is shutting down"}`]
+    expect exchange("bo", "") == bye("the server is shutting down")
   })
 }
 
@@ -350,19 +311,17 @@ test "a cutter who starts to read as the server shuts down gets the rest, and a 
       _ = ann.catch_up()
     }, send_sigterm)
 
-    expect whole_lines(ann.received).map(line => json.decode<Event>(line))
-      is [:started(_), :layout(_), :resting(_), :bye(_)]
+    expect events_in(whole_lines(ann.received)) is [:started(_), :layout(_), :resting(_), :bye(_)]
   })
 }
 
 test "a shutdown ends a search that would go on forever" with scenarios {
   with_server(() => {
-    request = bars("a", has_spare_row: true) + "\n"
-    _ = write_bytes_until("ann", request, 1s, reply => reply.contains(`"layout":2`))
+    _ = search_until(`"layout":2`, [bars("a", has_spare_row: true)], 1s)
     since = checkpoint()
     send_sigterm()
     expect since.exit_codes() == [0]
-    expect send("ann", []) == [`{"event":"bye","reason":"the server is shutting down"}`]
+    expect exchange("ann", "") == bye("the server is shutting down")
   })
 }
 
@@ -373,7 +332,7 @@ test "a shutdown doesn't wait for a cutter" with scenarios {
     send_sigterm()
     expect since.exit_codes() == [0]
     expect checkpoint().at - since.at < 1000
-    expect send("ann", []) == [`{"event":"bye","reason":"the server is shutting down"}`]
+    expect exchange("ann", "") == bye("the server is shutting down")
   })
 }
 
@@ -388,26 +347,11 @@ fn centred_fronts(along: List<Int>? = none, across: List<Int>? = none, count: In
 // The call "a", with enough patience to find these tests' shortest layouts.
 fn patient(cloth: Cloth, size: Pattern) -> Text { nest("a", cloth, [size], patience: 20_000) }
 
-// Opens the call and returns its layouts once it rests. They all have to follow the model's rules.
-fn layouts_for(request: Text) -> List<Marker> {
-  :nest(asked) = protocol.parse_request(request) else panic("that isn't a nest")
-  reply = write_bytes_until("ann", request + "\n", 10s, sent => sent.contains("resting"))
-  lines = reply.bytes().utf8_lossy().lines().map(line => copy line)
-  expect lines[lines.size - 1].contains("resting")
-  layouts = layouts_in(lines, "a")
-  expect layouts.all(marker => model.broken_rule(asked, [], marker) is none)
-  layouts
-}
-
 // The last layout's length and corners. It ends the call.
 fn outcome_of(request: Text) -> (Int, List<(Int, Int)>) {
-  last = layouts_for(request).last() else panic("there's no layout")
+  last = layouts_at_rest(request).last() else panic("there's no layout")
   _ = send("ann", [cancel("a")])
-  (last.length, last.pieces.map(piece => (piece.x, piece.y)))
-}
-
-fn is_refused(request: Text) -> Bool {
-  send("ann", [request]) is [line] and line.starts_with(`{"event":"refused","call":"a",`)
+  length_and_corners(last)
 }
 
 test "a mark is put on its stripes, which count from the origin" with scenarios {
@@ -439,7 +383,7 @@ test "a stripe's mark is mirrored with a right piece" with scenarios {
       == refusal("a", "no layout has the right side of garment 1 in size S on its stripes")
 
     turnable = Piece { ..side, turns: [0, 180] }
-    layouts = layouts_for(patient(checks(2), size_s([turnable], stripes: stripes)))
+    layouts = layouts_at_rest(patient(checks(2), size_s([turnable], stripes: stripes)))
     expect layouts.all(marker => marker.pieces.map(piece => piece.turn) == [0, 180])
     expect layouts.last()?.length == 6
   })
@@ -472,7 +416,7 @@ test "a stripe binds the pieces that seams lead to" with scenarios {
 
 test "a pin has to leave every piece on its stripes" with scenarios {
   with_server(() => {
-    _ = layouts_for(sewn_squares())
+    _ = layouts_at_rest(sewn_squares())
     expect is_refused(pin("a", [placed("front", 1, 0)]))
     expect is_refused(pin("a", [placed("back", 3, 4)]))
     lines = send("ann", [pin("a", [placed("back", 6, 0)])])
@@ -523,21 +467,9 @@ test "stripes cost the cloth that the README says" with scenarios {
       (lists, 188, 180),
     )
 
-    layouts = layouts_for(striped_skirts().replace(lists, changed))
+    layouts = layouts_at_rest(striped_skirts().replace(lists, changed))
     expect layouts[0].length == first and layouts.last()?.length == last
   })
-}
-
-fn accepted_by(request: Text) -> Marker {
-  [line] = send("ann", [request]) else panic("an accept has one reply")
-  :accepted(marker) = json.decode<Event>(line) else panic("the reply was {line}")
-  marker
-}
-
-// The accepted layout's length and corners.
-fn cut_by(request: Text) -> (Int, List<(Int, Int)>) {
-  marker = accepted_by(request)
-  (marker.length, marker.pieces.map(piece => (piece.x, piece.y)))
 }
 
 test "an accepted layout is moved along the roll by its start" with scenarios {
@@ -567,33 +499,33 @@ fn stray_lines() -> List<(List<u8>, Text)> {
     (squares("d").bytes.replace(`"S"`, latin1_name), not_utf8),
     (copy from("007", accept("c", 1)).bytes, not_json),
     (copy `{"call":"c"}`.bytes, no_op),
+    (copy "HELO".bytes, not_json),
+    (copy "[]".bytes, no_op),
     (copy "[1]".bytes, no_op),
   ]
 }
 
-fn refusal_without_call(reason: Str) -> Text { `{"event":"refused","reason":"` + reason + "\"}\n" }
-
-fn bye(reason: Str) -> Text { `{"event":"bye","reason":"` + reason + "\"}\n" }
+// A refusal that names no call, on a connection that stays open.
+fn refused_line(reason: Str) -> Heard {
+  Heard { lines: [`{"event":"refused","reason":"` + reason + `"}`] }
+}
 
 test "a stray line is refused while a call is open, and changes nothing" with scenarios {
   with_server(() => {
     _ = send("ann", [squares("c")])
     for (line, reason) in stray_lines() {
-      reply = write_bytes("ann", concat([line, "\n"]), 1s)
-      expect reply.bytes() == refusal_without_call(reason) and not reply.is_closed()
+      expect exchange("ann", concat([line, "\n"])) == refused_line(reason)
     }
 
     expect cut_by(from("7", accept("c", 1))) == (10, [(7, 0)])
-    reply = write_bytes("ann", "\n", 1s)
-    expect reply.bytes() == bye(blank) and reply.is_closed()
+    expect exchange("ann", "\n") == bye(blank)
   })
 }
 
 test "a stray line ends a connection with no open call, and the `bye` says why" with scenarios {
   with_server(() => {
     for i, (line, reason) in stray_lines() {
-      reply = write_bytes("cutter {i}", concat([line, "\n", squares("c"), "\n"]), 1s)
-      expect reply.bytes() == bye(reason) and reply.is_closed()
+      expect exchange("cutter {i}", concat([line, "\n", squares("c"), "\n"])) == bye(reason)
     }
   })
 }
@@ -620,8 +552,8 @@ test "no line within the limit costs a cutter a call, or stops its search" (
   })
 
   with_server(() => {
-    reply = write_bytes("ann", concat([bars("a"), "\n", lines.flat_map(line => line)]), 1s)
-    events = whole_lines(reply.bytes()).map(line => json.decode<Event>(line))
+    heard = exchange("ann", concat([bars("a"), "\n", lines.flat_map(line => line)]))
+    events = events_in(heard.lines)
     expect events.count(event => event is :refused(_)) == 2 * lines.size
     expect events is [:started(_), :layout(_), .., :layout(_), :resting(_)]
     expect accepted_by(accept("a", 2)).length == 6
@@ -631,9 +563,9 @@ test "no line within the limit costs a cutter a call, or stops its search" (
 test "only a line over 4 MiB ends a connection with an open call" with scenarios {
   with_server(() => {
     _ = send("ann", [squares("c")])
-    expect write_bytes("ann", " ".repeat(4 << 20) + "\n", 1s).bytes() == refusal_without_call(blank)
-    reply = write_bytes("ann", " ".repeat((4 << 20) + 1) + "\n", 1s)
-    expect reply.bytes() == bye("a line has at most 4194304 bytes") and reply.is_closed()
+    expect exchange("ann", " ".repeat(4 << 20) + "\n") == refused_line(blank)
+    expect exchange("ann", " ".repeat((4 << 20) + 1) + "\n")
+      == bye("a line has at most 4194304 bytes")
   })
 }
 
@@ -667,7 +599,7 @@ test "cutters who accept at once each get their own start" with scenarios {
     }))
 
     for i, lines in replies {
-      expect json.decode<Event>(lines[lines.size - 1]) is :accepted(marker)
+      expect events_in(lines) is [.., :accepted(marker)]
         and (marker.pieces[0].x, marker.length) == (10 * i, 10 * i + 3)
     }
   })
@@ -730,7 +662,7 @@ test "a pin that was refused, or an empty list of them, doesn't rule out a start
 
 test "a start that would take a mark off its stripes is refused" with scenarios {
   with_server(() => {
-    _ = layouts_for(patient(checks(3), centred_fronts(along: [0, 1])))
+    _ = layouts_at_rest(patient(checks(3), centred_fronts(along: [0, 1])))
     expect send("ann", [from("121", accept("a", 1))]) == refusal(
       "a",
       "a `start` of 121 would take the front of garment 1 in size S off its stripes, so use 123",
@@ -745,7 +677,7 @@ test "a start that would take a mark off its stripes is refused" with scenarios 
 test "a refusal never suggests a start that's past the limit" with scenarios {
   with_server(() => {
     (repeat, advice) = each((4, "use 2000000"), (3, "lay this mix earlier on the roll"))
-    _ = layouts_for(patient(plaid_cloth(3, repeat, 4), centred_fronts(along: [1])))
+    _ = layouts_at_rest(patient(plaid_cloth(3, repeat, 4), centred_fronts(along: [1])))
     expect send("ann", [from("1999999", accept("a", 1))]) == refusal(
       "a",
       "a `start` of 1999999 would take the front of garment 1 in size S off its stripes, "
@@ -761,22 +693,14 @@ test "the README's mixes lie end to end as it says" with scenarios {
       expect accepted_by(from(start, accept("two-small", 2))).length == length
     }
 
-    _ = layouts_for(striped_skirts())
+    _ = layouts_at_rest(striped_skirts())
     expect send("ann", [from("29", accept("a", 1))])[0].contains("so use 32")
     expect accepted_by(from("32", accept("a", 1))).length == 32 + 188
   })
 }
 
-// Sends the lines, and returns the last layout once one has this length. A slice of search takes a
-// simulated millisecond, and about ten real ones, so this waits for 1 of the 10 seconds allowed.
-fn layout_of_length(length: Int, lines: [Text]) -> Marker {
-  requests = lines.map(line => "{line}\n").join("")
-  wanted = `"length":` + "{length},"
-  reply = write_bytes_until("ann", requests, 100ms, sent => sent.contains(wanted))
-  last = layouts_in(whole_lines(reply.bytes()), "c").last() else panic("there's no layout")
-  expect last.length == length
-  last
-}
+// The notes allow two free pieces 10 seconds of search, and this is about 1 of them.
+const a_short_search = 100ms
 
 test "two panels each go to their own edge of the cloth, if that saves some" with scenarios {
   a = panel("a", 30, 37, 24, is_at_start: true)
@@ -788,8 +712,8 @@ test "two panels each go to their own edge of the cloth, if that saves some" wit
   )
 
   with_server(() => {
-    :nest(asked) = protocol.parse_request(request) else panic("that isn't a nest")
-    expect model.broken_rule(asked, [], layout_of_length(length, [request])) is none
+    lines = search_until(`"length":` + "{length},", [request], a_short_search)
+    expect checked_layouts_in(lines, request).last()?.length == length
   })
 }
 
@@ -804,11 +728,9 @@ fn blocks(rows: Int, lengths: [Int; 3]) -> Pattern {
   size_s(pieces, stripes: stripes)
 }
 
-// Sends the lines, and returns the length and each piece's `x` at which the call is the shortest
-// possible. It waits as long as `layout_of_length` does.
-fn shortest_after(requests: Str) -> (Int, List<Int>)? {
-  reply = write_bytes_until("ann", requests, 100ms, sent => sent.contains("shortest_possible"))
-  events = whole_lines(reply.bytes()).map(line => json.decode<Event>(line))
+// The length and each piece's `x`, if the lines end with the call at the shortest possible.
+fn shortest_in(lines: [Text]) -> (Int, List<Int>)? {
+  events = events_in(lines)
   [.., :layout(last), :resting(Resting { why: :shortest_possible, .. })] = events else return none
   (last.length, last.pieces.map(piece => piece.x))
 }
@@ -816,16 +738,20 @@ fn shortest_after(requests: Str) -> (Int, List<Int>)? {
 test "two striped blocks change places to fit before a pin, whenever it arrives" with scenarios {
   set_time_limit(120s)
   with_server(() => {
-    request = nest("c", plaid_cloth(57, 8, 8), [blocks(50, [25, 40, 10])])
-    _ = write_bytes("ann", request + "\n", 0s)
+    send_only(nest("c", plaid_cloth(57, 8, 8), [blocks(50, [25, 40, 10])]))
     wait(each(0ms, 10ms, 100ms))
-    expect shortest_after(pin("c", [placed("c", 66, 0)]) + "\n") == (76, [0, 25, 66])
+    lines = search_until("shortest_possible", [pin("c", [placed("c", 66, 0)])], a_short_search)
+    expect shortest_in(lines) == (76, [0, 25, 66])
   })
 }
 
 test "two striped blocks change places to fit before a pin that's sent with them" with scenarios {
   with_server(() => {
-    request = nest("c", plaid_cloth(1, 4, 1), [blocks(1, [5, 8, 2])])
-    expect shortest_after("{request}\n{pin("c", [placed("c", 13, 0)])}\n") == (15, [0, 5, 13])
+    requests = [
+      nest("c", plaid_cloth(1, 4, 1), [blocks(1, [5, 8, 2])]),
+      pin("c", [placed("c", 13, 0)]),
+    ]
+    expect shortest_in(search_until("shortest_possible", requests, a_short_search))
+      == (15, [0, 5, 13])
   })
 }
