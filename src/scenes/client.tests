@@ -1,6 +1,8 @@
 // What every scene needs: the real main on a simulated network and clock, and ways to talk to it.
 // Each cutter's name is that of a connection, which stays open. It's "ann" unless one is given.
 import json
+import net
+import tasks
 import server/scenarios { write_bytes, write_bytes_until }
 import /src/main
 import /src/model
@@ -91,4 +93,19 @@ pub fn refusal(call: Str, reason: Str) -> List<Text> {
 // A `bye`, and then the end of the connection.
 pub fn bye(reason: Str) -> Heard {
   Heard { lines: [`{"event":"bye","reason":"` + reason + `"}`], is_closed: true }
+}
+
+// A connection that only reads when it's told to, whereas `write_bytes` reads what has arrived.
+pub data Cutter { socket: net.Conn, received: List<u8> = [] }
+
+pub fn Cutter.new() -> Cutter { Cutter { socket: net.connect("127.0.0.1", 8090) } }
+
+pub fn Cutter.write(self, line: Str) { expect Net.write(@socket, "{line}\n") is :sent }
+
+// Reads until the server has no more to send. Returns false if the connection has ended.
+pub fn Cutter.catch_up(edit self) -> Bool {
+  loop {
+    outcome = tasks.limit_waits(100ms, () => Net.read(@socket, edit @received, 1 << 20))
+    if outcome is not :ok(_) { return outcome is :timed_out }
+  }
 }
