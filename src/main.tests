@@ -1,9 +1,23 @@
 // Starting and stopping the server. The scenes on what it does meanwhile are in scenes/.
-import server/scenarios { checkpoint, send_sigterm, wait }
+import server/scenarios { checkpoint, run_command, send_sigterm, wait }
 import ./scenes/client {
   Cutter, bye, events_in, exchange, search_until, send, send_only, whole_lines, with_server,
 }
 import ./scenes/mixes { bars, cuffs, large_call, many_panels }
+
+test "a server that can't start says why, and its exit code says whose fault that is"
+    with scenarios {
+  (arguments, exit_code, why) = each(
+    ("", 2, "--listen"),
+    ("--listen x", 2, "--listen"),
+    ("--listen 127.0.0.1:8090", 1, "in use"),
+  )
+  with_server(() => {
+    ended = run_command(arguments)
+    expect (ended.exit_code, ended.stdout) == (exit_code, "")
+    expect ended.stderr.contains(why)
+  })
+}
 
 test "a shutdown doesn't wait for a cutter" with scenarios {
   with_server(() => {

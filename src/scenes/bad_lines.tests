@@ -79,6 +79,12 @@ test "a stray line ends a connection with no open call, and the `bye` says why" 
   })
 }
 
+test "a connection that begins as HTTP does is closed, and nothing is sent" with scenarios {
+  with_server(() => {
+    expect exchange("ann", "GET / HTTP/1.1\r\n") == Heard { lines: [], is_closed: true }
+  })
+}
+
 test "no line within the limit costs a cutter a call, or stops its search" (
   damage: List<u8>,
   seed: u32,

@@ -3,7 +3,7 @@ import json
 import server/scenarios { wait, write_bytes }
 import /src/protocol { Event }
 import ./client {
-  Cutter, bye, exchange, layouts_in, search_until, send, send_only, whole_lines, with_server,
+  Cutter, Heard, bye, exchange, layouts_in, search_until, send, send_only, whole_lines, with_server,
 }
 import ./mixes { cuffs, large_call, many_panels }
 import ./requests { accept, cancel, pin }
@@ -39,8 +39,8 @@ test "only a connection with no open call is closed for being idle" with scenari
 test "a cutter who stalls partway through a line is disconnected" with scenarios {
   with_server(() => {
     _ = send("ann", [cuffs("a", 1)])
-    expect not exchange("ann", `{"op":`, 50s).is_closed
-    expect exchange("ann", "", 20s).is_closed
+    expect exchange("ann", `{"op":`, 50s) == Heard { lines: [] }
+    expect exchange("ann", "", 20s) == bye("the connection was idle for too long")
   })
 }
 
