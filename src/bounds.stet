@@ -1,7 +1,8 @@
 // What every layout has to take, however it was found. These follow from the rules in layout.stet.
 import ./drawing { Cell }
 import ./layout { Layout }
-import ./order { Cut, Order, Turn }
+import ./mix { Turn }
+import ./order { Cut, Order }
 import ./placing { Spot, length_of, lies_on, place, width_of }
 
 // In every layout, the piece has one of these turns.

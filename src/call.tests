@@ -1,5 +1,5 @@
 import random
-import ./order { Seam, Stripe, Turn }
+import ./mix { Seam, Stripe, Turn }
 import ./samples {
   mark, order_of, piece, plaid_cloth, plaid_shirts, plain_cloth, random_order, stripe,
 }

@@ -1,6 +1,7 @@
 import random
 import ./layout { Layout }
-import ./order { Refusal, Seam }
+import ./mix { Seam }
+import ./order { Refusal }
 import ./samples { mark, order_of, piece, plaid_cloth, plain_cloth, random_order, stripe }
 
 test "a piece is turned if that lets it slide further" {

@@ -1,6 +1,7 @@
 // The rules of a layout. The search only proposes spots, and the check here decides.
 import ./drawing { Cell, Extent }
-import ./order { Cut, CutMark, Join, Order, Plaid, Stripe, Target }
+import ./mix { Plaid, Stripe }
+import ./order { Cut, CutMark, Join, Order, Target }
 import ./placing { Spot, covers, length_of, lies_on, on_cloth, place, width_of }
 
 // A spot for each of an order's cuts, in the same order, and the length of cloth that they take.

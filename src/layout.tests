@@ -1,4 +1,4 @@
-import ./order { Cloth, Origin, Seam, Turn }
+import ./mix { Cloth, Origin, Seam, Turn }
 import ./samples { mark, order_of, piece, plaid_cloth, plain_cloth, stripe }
 
 fn at(x: Int, y: Int, turn: Turn = 0) -> Spot { Spot { x, y, turn } }

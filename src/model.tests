@@ -1,6 +1,6 @@
 // A plain model of the spec, which tests judge the server by. It cuts the pieces out of text, and
 // shares no geometry with the server.
-import ./order { Hand, Mark, Pattern, Piece, Plaid, Seam }
+import ./mix { Hand, Mark, Pattern, Piece, Plaid, Seam }
 import ./protocol { Marker, Nest, Placement }
 
 type Paper = List<List<u8>>

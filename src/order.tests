@@ -1,3 +1,4 @@
+import ./mix { Origin }
 import ./samples { piece, size_s }
 
 const cloth = Cloth { width: 10 }

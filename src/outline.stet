@@ -1,6 +1,7 @@
 // A mirrored and turned piece, in a form that's quick to compare with another.
 import ./drawing { Cell }
-import ./order { Cut, Turn }
+import ./mix { Turn }
+import ./order { Cut }
 import ./placing { Spot, covers, length_of, width_of }
 
 // Rows are compared this many at a time.

@@ -1,6 +1,7 @@
 // Where each cell of a drawing ends up when its piece is laid on the cloth.
 import ./drawing { Cell, Drawing }
-import ./order { Cut, Hand, Turn }
+import ./mix { Hand, Turn }
+import ./order { Cut }
 
 // A piece is mirrored if it's a right one, and then turned. (x, y) is the corner of its bounding
 // box that's nearest to the cloth's origin.

@@ -5,7 +5,8 @@ part proofs/plaid
 import ./bounds { has_every_turn }
 import ./drawing { Cell }
 import ./layout { Layout, is_matched }
-import ./order { Join, Order, Plaid, Turn }
+import ./mix { Plaid, Turn }
+import ./order { Join, Order }
 import ./placing { Spot, on_cloth, place }
 
 // The spots that are a whole number of steps from `first`, which is the nearest to the origin.

@@ -1,7 +1,8 @@
 // What the search needs to know about an order, worked out once.
 import ./bounds { has_every_turn, keeps_pins, none_is_shorter }
 import ./layout { Layout }
-import ./order { Label, Order, Refusal, Target, Turn }
+import ./mix { Turn }
+import ./order { Label, Order, Refusal, Target }
 import ./outline { Outline }
 import ./placing { Spot, length_of, width_of }
 import ./plaid { Groups }

@@ -1,7 +1,7 @@
 import random
 import ./first_fit
 import ./layout { Layout }
-import ./order { Mark, Piece, Seam, Stripe }
+import ./mix { Mark, Piece, Seam, Stripe }
 import ./samples {
   mark, order_of, piece, plaid_cloth, plain_cloth, random_mark, random_piece, stripe,
 }

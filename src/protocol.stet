@@ -1,7 +1,8 @@
 // The messages that a cutter and the server exchange. Each is one line of JSON.
 import json { Json }
 import ./call { Offer, Patience, Rest, Start }
-import ./order { Cloth, Hand, Label, Name, Pattern, Turn }
+import ./mix { Cloth, Hand, Name, Pattern, Turn }
+import ./order { Label }
 import ./placing { Spot }
 
 pub type Request = nest(Nest) | pin(Pins) | accept(Accept) | cancel(CallName)

@@ -1,6 +1,7 @@
 // Helpers that the tests share.
 import random
-import ./order { Cloth, Hand, Mark, Order, Pattern, Piece, Plaid, Seam, Stripe, Turn }
+import ./mix { Cloth, Hand, Mark, Pattern, Piece, Plaid, Seam, Stripe, Turn }
+import ./order { Order }
 
 // A piece from its rows, which are written with a / between them.
 pub fn piece(name: Str, rows: Str, turns: [Turn] = [0], pair: Bool = false) -> Piece {

@@ -5,7 +5,8 @@ import ./bounds
 import ./call { Call, Pin }
 import ./drawing { Cell }
 import ./layout
-import ./order { Name, Order, Refusal }
+import ./mix { Name }
+import ./order { Order, Refusal }
 import ./placing { place }
 import ./protocol {
   Accept, CallName, Event, Marker, Nest, Pins, Refused, Request, Resting, Started,

@@ -4,7 +4,7 @@ import random
 import ./model {
   broken_rule, fits_within, has_a_layout, moved, pieces_needed, placement_of, plaid_under,
 }
-import ./order { Cloth, Origin, Pattern, Piece, Plaid, Seam, Stripe }
+import ./mix { Cloth, Origin, Pattern, Piece, Plaid, Seam, Stripe }
 import ./protocol { Placement }
 import ./samples {
   mark, panel, piece, plaid_cloth, plain_cloth, random_cloth, random_mark, random_piece,

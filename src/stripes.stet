@@ -5,7 +5,8 @@ part proofs/stripes
 
 import ./drawing { Cell, Extent }
 import ./layout { Layout, is_listed }
-import ./order { CutMark, Plaid, Target, Turn }
+import ./mix { Plaid, Turn }
+import ./order { CutMark, Target }
 import ./placing { Spot, on_cloth }
 import ./plaid { Groups }
 import ./stops { Stops }

@@ -2,7 +2,7 @@
 import json
 import tasks
 import server/scenarios
-import /src/order { Pattern, Seam }
+import /src/mix { Pattern, Seam }
 import /src/protocol { CallName, Event, Marker, Placement, Resting }
 import /src/samples { mark, plain_cloth, size_s, stripe }
 import ./client { Cutter, cut_by, events_in, layouts_in, refusal, send, with_server }

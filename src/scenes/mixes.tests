@@ -1,5 +1,5 @@
 // Requests for the mixes that scenes on several subjects use.
-import /src/order { Cloth, Pattern, Piece }
+import /src/mix { Cloth, Pattern, Piece }
 import /src/samples { mark, panel, piece, plaid_cloth, plain_cloth, size_s, stripe }
 import ./requests { nest }
 

@@ -1,6 +1,6 @@
 // Marks that have to land on chosen stripes.
 import server/scenarios
-import /src/order { Cloth, Hand, Origin, Piece, Plaid, Seam }
+import /src/mix { Cloth, Hand, Origin, Piece, Plaid, Seam }
 import /src/samples { mark, piece, plain_cloth, size_s, stripe }
 import ./client {
   is_refused, layouts_at_rest, layouts_in, length_and_corners, refusal, send, with_server,

@@ -2,7 +2,7 @@
 // by field, and not by the server's own encoder, so that a field that's renamed there fails a test.
 // A field that has its default is left out, which tries the server's defaults too.
 import json { RawJson }
-import /src/order { Cloth, Mark, Origin, Pattern, Piece, Seam, Stripe }
+import /src/mix { Cloth, Mark, Origin, Pattern, Piece, Seam, Stripe }
 import /src/protocol { Placement }
 
 pub fn nest(call: Str, cloth: Cloth, sizes: [Pattern], patience: Int? = none) -> Text {

@@ -1,6 +1,6 @@
 // What a search streams back, and when it stops.
 import server/scenarios { close, wait }
-import /src/order { Pattern, Piece }
+import /src/mix { Pattern, Piece }
 import /src/protocol { Resting }
 import /src/samples { mark, panel, piece, plaid_cloth, plain_cloth, size_s, stripe }
 import ./client {
