@@ -16,16 +16,16 @@ pub type Board {
   plan: Frozen<Plan>,
   pub readonly length: Int,
   pub readonly spots: List<Spot>,
-  bounds: List<Bounds>,
+  boxes: List<BoundingBox>,
   // For each pair of pieces. A piece's entry for itself is for sticking out past the end.
   weights: List<F32>,
 }
 
-data Bounds { left: i32, right: i32, top: i32, bottom: i32 }
+data BoundingBox { left: i32, right: i32, top: i32, bottom: i32 }
 
-fn Bounds.new(plan: Plan, piece: Int, spot: Spot) -> Bounds {
+fn BoundingBox.new(plan: Plan, piece: Int, spot: Spot) -> BoundingBox {
   outline = plan.outline(piece, spot.turn)
-  Bounds {
+  BoundingBox {
     left: i32(spot.x),
     right: i32(spot.x + outline.length),
     top: i32(spot.y),
@@ -34,7 +34,7 @@ fn Bounds.new(plan: Plan, piece: Int, spot: Spot) -> Bounds {
 }
 
 // `&` takes one branch where `and` would take four, which are hard to predict.
-fn Bounds.meets(self, other: Bounds) -> Bool {
+fn BoundingBox.meets(self, other: BoundingBox) -> Bool {
   (@left < other.right) & (other.left < @right) & (@top < other.bottom) & (other.top < @bottom)
 }
 
@@ -43,19 +43,19 @@ pub fn Board.new(plan: Frozen<Plan>, spots: [Spot], length: Int) -> Board {
     plan,
     length,
     spots: copy spots,
-    bounds: List.filled_by(spots.size, piece => Bounds(plan, piece, spots[piece])),
+    boxes: List.filled_by(spots.size, piece => BoundingBox(plan, piece, spots[piece])),
     weights: List.filled(spots.size * spots.size, F32(1)),
   }
 }
 
 pub fn Board.move(edit self, piece: Int, spot: Spot) {
   @spots[piece] = spot
-  @bounds[piece] = Bounds(@plan, piece, spot)
+  @boxes[piece] = BoundingBox(@plan, piece, spot)
 }
 
 // Nothing clashes with the piece until it's next moved.
 pub fn Board.lift(edit self, piece: Int) {
-  @bounds[piece] = Bounds { left: 0, right: 0, top: 0, bottom: 0 }
+  @boxes[piece] = BoundingBox { left: 0, right: 0, top: 0, bottom: 0 }
 }
 
 // Calls `visit` with each piece that this one would clash with at the spot, and how badly, until it
@@ -68,17 +68,17 @@ inline fn Board.each_clash(
   visit: fn(Int, F64) -> Bool,
 ) {
   outline = @plan.outline(piece, spot.turn)
-  bounds = Bounds(@plan, piece, spot)
+  box = BoundingBox(@plan, piece, spot)
   work += 32 + 4 * @spots.size
 
-  overhang = bounds.right - @length
+  overhang = box.right - @length
   if overhang > 0 {
     cells = overhang * outline.width
     if not visit(piece, F64(cells).sqrt() * outline.heft * outline.heft) { return }
   }
 
-  for other, other_bounds in @bounds {
-    if not bounds.meets(other_bounds) or other == piece { continue }
+  for other, other_box in @boxes {
+    if not box.meets(other_box) or other == piece { continue }
     other_spot = @spots[other]
     other_outline = @plan.outline(other, other_spot.turn)
     work += 32 + outline.work_to_compare(other_outline)

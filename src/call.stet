@@ -133,8 +133,8 @@ pub fn Call.offer_from(self, number: Int, start: Start) -> Offer fails Refusal {
     }
   }
 
-  moved = offer.layout.moved(start) catch stray {
-    label = @plan.order.cuts[stray.cut].label
+  moved = offer.layout.moved(start) catch off_stripes {
+    label = @plan.order.cuts[off_stripes.cut].label
     next = stripes.next_start(offer.layout, start)
     advice = if next <= max_start { "use {next}" } else { "lay this mix earlier on the roll" }
     fail Refusal { reason: "a `start` of {start} would take {label} off its stripes, so {advice}" }

@@ -95,7 +95,7 @@ pub fn Layout.check(order: Frozen<Order>, spots: [Spot]) -> Layout fails Fault {
     }
   }
 
-  if stray_cut(order, spots) is not none { fail Fault.off_stripe }
+  if cut_off_stripes(order, spots) is not none { fail Fault.off_stripe }
   Layout { order, spots: copy spots, length }
 }
 
@@ -115,17 +115,17 @@ pub spec fn Layout.is_moved(self, before: Layout, start: Int) -> Bool {
 }
 
 // The piece at this position in the order's cuts would have a mark off its stripes.
-pub data Stray { cut: Size }
+pub data OffStripes { cut: Size }
 
 // The same layout, `start` cells further along the roll. Its pieces keep their distances, so only
 // its stripes have to be checked again.
-pub fn Layout.moved(self, start: Size) -> Layout fails Stray {
+pub fn Layout.moved(self, start: Size) -> Layout fails OffStripes {
   require @length > 0
   claim succeeds == @keeps_stripes_from(start)
   claim if succeeds { result.is_moved(self, start) }
 
   spots = @spots.map(spot => Spot { ..spot, x: spot.x + start })
-  if stray_cut(@order, spots) is some(cut) { fail Stray { cut } }
+  if cut_off_stripes(@order, spots) is some(cut) { fail OffStripes { cut } }
 
   // A piece only lies on a cell if it lay `start` cells before it, so no two have come to overlap.
   prove every i, cut in @order.cuts {
@@ -142,7 +142,7 @@ pub fn Layout.moved(self, start: Size) -> Layout fails Stray {
 }
 
 // The first piece that has a mark off its stripes.
-fn stray_cut(order: Order, spots: [Spot]) -> Size? {
+fn cut_off_stripes(order: Order, spots: [Spot]) -> Size? {
   plaid = try order.cloth.plaid
   for target in order.targets {
     CutMark { cut, cell } = target.mark

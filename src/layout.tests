@@ -84,7 +84,7 @@ test "a layout only moves to where its marks are on listed stripes" {
   order = order_of(shifted_plaid, [hook_pair], stripes: [stripe(tip, along: [3, 0])])
   layout = Layout.check(order, [at(20, 0), at(2, 0)])
   expect layout.moved(each(0, 1, 4, 5)) succeeds
-  expect layout.moved(each(2, 3, 6)) fails Stray { cut: 1 }
+  expect layout.moved(each(2, 3, 6)) fails OffStripes { cut: 1 }
 }
 
 test "a stripe doesn't hold a layout back if it's only across the roll, or on plain cloth" {

@@ -48,7 +48,7 @@ pub fn Plan.new(order: Frozen<Order>) -> Plan fails Refusal {
     turns = plan.turns_for_group(piece)
     for member in members { plan.parts[member].turns = turns }
 
-    targets = stripes.targets_of(plan.groups, piece)
+    targets = stripes.targets_binding(plan.groups, piece)
     if targets.is_empty() { continue }
     grids = plan.grids_for_group(piece, targets)
 
@@ -276,8 +276,8 @@ fn Plan.obstacle(self, piece: Int, spot: Spot) -> Text? {
   if spot.x > max_pin_x { return "a pin's x is at most {max_pin_x}" }
 
   // An anchor has put the group on its stripes already, and only has to be matched.
-  if @anchor(piece) is none and stripes.stray_piece(@groups, piece, spot) is some(stray) {
-    return "{@order.cuts[stray].label} would be off its stripes"
+  if @anchor(piece) is none and stripes.piece_off_stripes(@groups, piece, spot) is some(at_fault) {
+    return "{@order.cuts[at_fault].label} would be off its stripes"
   }
 
   if not (@turns(piece).has(spot.turn) and @has_room(piece, spot)) {

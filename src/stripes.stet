@@ -36,7 +36,7 @@ pub fn Grid.step(self, from: Spot, wanted: Cell) -> Cell {
 }
 
 // The stripes that bind the piece's group. On plain cloth, none do.
-pub fn targets_of(groups: Groups, piece: Int) -> List<Target> {
+pub fn targets_binding(groups: Groups, piece: Int) -> List<Target> {
   claim every target in result { binds(groups, piece, target) }
 
   if groups.order.cloth.plaid is none { return [] }
@@ -105,13 +105,13 @@ pub fn Grid.new(
 }
 
 // A piece of the leader's group that couldn't be on its stripes, once the leader is at the spot.
-pub fn stray_piece(groups: Groups, leader: Int, spot: Spot) -> Int? {
+pub fn piece_off_stripes(groups: Groups, leader: Int, spot: Spot) -> Int? {
   claim every each: Layout {
     if each.order == groups.order and each.spots.get(leader) == spot { result is none }
   }
 
   plaid = try groups.order.cloth.plaid
-  for target in targets_of(groups, leader) {
+  for target in targets_binding(groups, leader) {
     mark = mark_of(groups, leader, spot.turn, target)
     cell = Cell { x: spot.x + mark.x, y: spot.y + mark.y }
     if not layout.is_on_stripe(plaid, target.stripe, cell) { return target.mark.cut }
