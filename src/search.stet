@@ -35,6 +35,9 @@ data Attempt {
   stale_sweeps: Int = 0,
 }
 
+// What an attempt finds between two sweeps.
+type Progress = no_clashes | under_way | stuck | hopeless
+
 pub fn Search.new(plan: Frozen<Plan>, spots: [Spot]) -> Search {
   best_length = length_taken(plan, spots)
   Search {
@@ -65,6 +68,8 @@ fn length_taken(plan: Plan, spots: [Spot]) -> Int {
 // Whether it's certain that no layout is shorter.
 pub fn Search.is_at_shortest(self) -> Bool { @best_length <= @plan.least_length }
 
+pub fn Search.best_spots(self) -> [Spot] { @best }
+
 // Takes one small step, and adds its effort to `work`. Returns true if it found a shorter layout.
 pub fn Search.step(edit self, edit work: Int) -> Bool {
   edit attempt = @attempt else {
@@ -73,58 +78,24 @@ pub fn Search.step(edit self, edit work: Int) -> Bool {
   }
 
   if attempt.unmoved.pop() is some(piece) {
-    slide.move_piece(@plan, edit attempt.board, piece, edit @rng, edit work)
-
-    // Realigning moves the whole group, so a larger group is realigned less often.
-    can_realign = @plan.is_tied(piece) and @plan.anchor(piece) is none
-    if can_realign and @rng.below(@plan.groups.members(piece).size) == 0 {
-      slide.realign_group(@plan, edit attempt.board, piece, edit @rng, edit work)
-    }
-
+    attempt.move_one(@plan, piece, edit @rng, edit work)
     @idle_moves += 1
     return false
   }
 
-  survey = attempt.board.reweigh(edit work)
-  if survey.pieces.is_empty() {
-    @best = attempt.board.spots
-    @best_length = length_taken(@plan, @best)
-    @attempt = none
-    @idle_moves = 0
-    return true
-  }
-
-  attempt.unmoved = survey.pieces.filter(piece => @plan.pins[piece] is none)
-  @rng.shuffle(edit attempt.unmoved)
-  attempt.stale_sweeps = if survey.severity < attempt.mildest {
-    0
-  } else {
-    attempt.stale_sweeps + 1
-  }
-
-  attempt.mildest = min(attempt.mildest, survey.severity)
-  pairs = @free.size * (@free.size - 1) / 2
-  if attempt.stale_sweeps >= max_stale_sweeps {
-    @squeeze = @squeeze.ceil_div(2)
-    @attempt = none
-  } else if attempt.stale_sweeps >= stuck_sweeps and @idle_moves >= stuck_moves_per_pair * pairs {
-    pair = pair_to_move(attempt.unmoved, @free, edit @rng) else return false
-    slide.lay_afresh(@plan, edit attempt.board, pair, edit @rng, edit work)
+  match attempt.start_sweep(@plan, edit @rng, edit work) {
+    :no_clashes => {
+      @keep_as_best(copy attempt.board.spots)
+      return true
+    }
+    :under_way => {}
+    :stuck => if is_time_for_pairs(@idle_moves, @free.size) {
+      attempt.move_two(@plan, @free, edit @rng, edit work)
+    }
+    :hopeless => @give_up_attempt()
   }
 
   false
-}
-
-// The two free pieces that clash, or the only one and any other, in a random order.
-fn pair_to_move(clashing: [Int], free: [Int], edit rng: Rng) -> [Int; 2]? {
-  match clashing {
-    [first, second] => [first, second]
-    [only] => {
-      other = try rng.choice(free.filter(piece => piece != only))
-      if rng.chance(0.5) { [only, other] } else { [other, only] }
-    }
-    else => none
-  }
 }
 
 // Takes a strip out of the best layout at a random place, and closes up the pieces beyond it.
@@ -149,4 +120,60 @@ fn Search.squeezed_board(edit self) -> Board {
   Board(@plan, spots, length)
 }
 
-pub fn Search.best_spots(self) -> [Spot] { @best }
+fn Search.keep_as_best(edit self, take spots: List<Spot>) {
+  @best_length = length_taken(@plan, spots)
+  @best = spots
+  @attempt = none
+  @idle_moves = 0
+}
+
+fn Search.give_up_attempt(edit self) {
+  @squeeze = @squeeze.ceil_div(2)
+  @attempt = none
+}
+
+fn is_time_for_pairs(idle_moves: Int, free_pieces: Int) -> Bool {
+  pairs = free_pieces * (free_pieces - 1) / 2
+  idle_moves >= stuck_moves_per_pair * pairs
+}
+
+// Finds the pieces that clash, and lines up those that aren't pinned to be moved.
+fn Attempt.start_sweep(edit self, plan: Plan, edit rng: Rng, edit work: Int) -> Progress {
+  survey = @board.reweigh(edit work)
+  if survey.pieces.is_empty() { return :no_clashes }
+
+  @unmoved = survey.pieces.filter(piece => plan.pins[piece] is none)
+  rng.shuffle(edit @unmoved)
+  @stale_sweeps = if survey.severity < @mildest { 0 } else { @stale_sweeps + 1 }
+  @mildest = min(@mildest, survey.severity)
+  if @stale_sweeps >= max_stale_sweeps { return :hopeless }
+  if @stale_sweeps >= stuck_sweeps { :stuck } else { :under_way }
+}
+
+// Moves the piece, and now and then its whole group, if no pin fixes that on the plaid.
+fn Attempt.move_one(edit self, plan: Plan, piece: Int, edit rng: Rng, edit work: Int) {
+  slide.move_piece(plan, edit @board, piece, edit rng, edit work)
+
+  // Realigning moves the whole group, so a larger group is realigned less often.
+  can_realign = plan.is_tied(piece) and plan.anchor(piece) is none
+  if can_realign and rng.below(plan.groups.members(piece).size) == 0 {
+    slide.realign_group(plan, edit @board, piece, edit rng, edit work)
+  }
+}
+
+fn Attempt.move_two(edit self, plan: Plan, free: [Int], edit rng: Rng, edit work: Int) {
+  pair = pair_to_move(@unmoved, free, edit rng) else return
+  slide.lay_afresh(plan, edit @board, pair, edit rng, edit work)
+}
+
+// The two free pieces that clash, or the only one and any other, in a random order.
+fn pair_to_move(clashing: [Int], free: [Int], edit rng: Rng) -> [Int; 2]? {
+  match clashing {
+    [first, second] => [first, second]
+    [only] => {
+      other = try rng.choice(free.filter(piece => piece != only))
+      if rng.chance(0.5) { [only, other] } else { [other, only] }
+    }
+    else => none
+  }
+}
