@@ -1,5 +1,6 @@
-// Moves a piece to where it clashes least: it tries spots at random, and slides the best downhill.
-// Every spot that it tries keeps the stripes.
+// The search's three moves: of one piece, of a group that seams tie together, and of two pieces at
+// once. Each looks for where the pieces clash least, by trying spots at random and sliding the best
+// downhill. Every move keeps the stripes, and leaves the seams matched.
 import random { Rng }
 import ./board { Board }
 import ./drawing { Cell }
@@ -12,31 +13,32 @@ const distant_samples = 24
 
 const directions = [(-1, 0), (1, 0), (0, -1), (0, 1), (-1, -1), (1, 1), (-1, 1), (1, -1)]
 
-// A spot for one piece, the lattice along which it may slide from there, and what the spot costs.
-data Trial { piece: Int, lattice: Lattice, spot: Spot, cost: F64 }
+// A spot for one piece, and what it costs.
+data Trial { piece: Int, spot: Spot, cost: F64 }
 
 // Moves the piece and no other, so if seams tie it to others, it moves by whole repeats.
 pub fn move_piece(plan: Plan, edit board: Board, piece: Int, edit rng: Rng, edit work: Int) {
-  var best = stay(plan, board, piece, edit work)
+  var best = stay(board, piece, edit work)
   if best.cost == 0.0 { return }
 
   start = best.spot
+  tether = tether_of(plan, board, piece)
+  lattice = tether else Lattice.free(start.turn)
   outline = plan.outline(piece, start.turn)
   for _ in 0..nearby_samples {
     x = start.x + rng.between(-outline.length / 2, outline.length / 2)
     y = start.y + rng.between(-outline.width / 2, outline.width / 2)
-    best.try_spot(plan, board, best.lattice, Cell { x, y }, edit work)
+    best.try_spot(plan, board, lattice, Cell { x, y }, edit work)
   }
 
-  best.slide_downhill(plan, board, edit work)
-  tether = if plan.is_tied(piece) { best.lattice } else { none }
+  best.slide_downhill(plan, board, tether, edit work)
   distant = search_cloth(plan, board, piece, tether, edit rng, edit work)
   board.move(piece, if distant.cost < best.cost { distant.spot } else { best.spot })
 }
 
 // Tries the piece's group on another point of the plaid, and keeps that if the group clashes less.
 pub fn realign_group(plan: Plan, edit board: Board, leader: Int, edit rng: Rng, edit work: Int) {
-  here = stay(plan, board, leader, edit work)
+  here = stay(board, leader, edit work)
   if here.cost == 0.0 { return }
 
   spot = propose_lead(plan, board, here, edit rng, edit work)
@@ -44,7 +46,7 @@ pub fn realign_group(plan: Plan, edit board: Board, leader: Int, edit rng: Rng, 
 
   members = plan.groups.members(leader)
   before = members.map(member => board.spots[member])
-  cost_before = group_cost(plan, board, members, edit work)
+  cost_before = group_cost(board, members, edit work)
   board.move(leader, spot)
   for i, member in members {
     if member == leader { continue }
@@ -54,7 +56,7 @@ pub fn realign_group(plan: Plan, edit board: Board, leader: Int, edit rng: Rng, 
 
   for member in members { move_piece(plan, edit board, member, edit rng, edit work) }
 
-  if group_cost(plan, board, members, edit work) >= cost_before {
+  if group_cost(board, members, edit work) >= cost_before {
     for i, member in members { board.move(member, before[i]) }
   }
 }
@@ -64,29 +66,34 @@ pub fn realign_group(plan: Plan, edit board: Board, leader: Int, edit rng: Rng, 
 pub fn lay_afresh(plan: Plan, edit board: Board, pair: [Int; 2], edit rng: Rng, edit work: Int) {
   [first, second] = pair
   before = pair.map(piece => board.spots[piece])
-  cost_before = group_cost(plan, board, pair, edit work)
+  cost_before = group_cost(board, pair, edit work)
 
-  // Seams only hold the first piece if they lead to one that stays.
-  is_held = plan.groups.members(first).any(member => not pair.has(member))
-  tether = if is_held { plan.groups.lattice(first, first, before[0]) } else { none }
+  // The first is laid as if the second weren't there, and the second has to fit in with it.
   board.lift(second)
-  spot = search_cloth(plan, board, first, tether, edit rng, edit work).spot
+  first_tether = tether_of(plan, board, first, lifted: second)
+  spot = search_cloth(plan, board, first, first_tether, edit rng, edit work).spot
   if plan.has_room(first, spot) {
     board.move(first, spot)
-    leader = if plan.groups.members(second).has(first) { first } else { second }
-    lattice = plan.groups.lattice(second, leader, board.spots[leader])
-    follows = if plan.is_tied(second) { lattice } else { none }
-    board.move(second, search_cloth(plan, board, second, follows, edit rng, edit work).spot)
+    second_tether = tether_of(plan, board, second)
+    board.move(second, search_cloth(plan, board, second, second_tether, edit rng, edit work).spot)
     for piece in pair {
-      var trial = stay(plan, board, piece, edit work)
-      trial.slide_downhill(plan, board, edit work)
+      var trial = stay(board, piece, edit work)
+      trial.slide_downhill(plan, board, tether_of(plan, board, piece), edit work)
       board.move(piece, trial.spot)
     }
 
-    if group_cost(plan, board, pair, edit work) < cost_before { return }
+    if group_cost(board, pair, edit work) < cost_before { return }
   }
 
   for i, piece in pair { board.move(piece, before[i]) }
+}
+
+// Where the piece's seams let it lie, if they hold it to another piece that isn't `lifted`. Any
+// such piece will do, since those that are on the board all match each other.
+fn tether_of(plan: Plan, board: Board, piece: Int, lifted: Int? = none) -> Lattice? {
+  holder =
+    try plan.groups.members(piece).first_where(member => member != piece and member != lifted)
+  plan.groups.lattice(piece, holder, board.spots[holder])
 }
 
 // Picks a spot for a group's leader, as if it had no seams. That's usually one that suits it, but
@@ -100,24 +107,24 @@ fn propose_lead(plan: Plan, board: Board, here: Trial, edit rng: Rng, edit work:
     }
     1 => search_cloth(plan, board, here.piece, none, edit rng, edit work).spot
     else => {
-      var freed = Trial { ..here, lattice: Lattice.free(here.spot.turn) }
-      freed.slide_downhill(plan, board, edit work)
+      var freed = here
+      freed.slide_downhill(plan, board, none, edit work)
       freed.spot
     }
   }
 }
 
-fn group_cost(plan: Plan, board: Board, members: [Int], edit work: Int) -> F64 {
+fn group_cost(board: Board, members: [Int], edit work: Int) -> F64 {
   var cost = 0.0
-  for member in members { cost += stay(plan, board, member, edit work).cost }
+  for member in members { cost += stay(board, member, edit work).cost }
   cost
 }
 
 // The trial of leaving the piece where it is.
-fn stay(plan: Plan, board: Board, piece: Int, edit work: Int) -> Trial {
+fn stay(board: Board, piece: Int, edit work: Int) -> Trial {
   spot = board.spots[piece]
   cost = board.cost(piece, spot, F64.infinity(), edit work)
-  Trial { piece, lattice: plan.groups.lattice(piece, piece, spot), spot, cost }
+  Trial { piece, spot, cost }
 }
 
 // Looks all over the cloth, on the `tether` if there is one, and otherwise at any spot and turn.
@@ -129,15 +136,14 @@ fn search_cloth(
   edit rng: Rng,
   edit work: Int,
 ) -> Trial {
-  start = board.spots[piece]
-  var best = Trial { piece, lattice: Lattice.free(start.turn), spot: start, cost: F64.infinity() }
+  var best = Trial { piece, spot: board.spots[piece], cost: F64.infinity() }
   for _ in 0..distant_samples {
     lattice = tether else random_turn(plan, piece, edit rng)
     wanted = random_corner(plan, board, piece, lattice, edit rng)
     best.try_spot(plan, board, lattice, wanted, edit work)
   }
 
-  best.slide_downhill(plan, board, edit work)
+  best.slide_downhill(plan, board, tether, edit work)
   best
 }
 
@@ -151,20 +157,21 @@ fn random_corner(plan: Plan, board: Board, piece: Int, lattice: Lattice, edit rn
 }
 
 // Steps in any direction that's cheaper, and halves the step when none is.
-fn Trial.slide_downhill(edit self, plan: Plan, board: Board, edit work: Int) {
+fn Trial.slide_downhill(edit self, plan: Plan, board: Board, tether: Lattice?, edit work: Int) {
+  lattice = tether else Lattice.free(@spot.turn)
   outline = plan.outline(@piece, @spot.turn)
   var step = max(outline.length, outline.width).ceil_div(8)
   while @cost > 0.0 {
     cost_before = @cost
-    (along, across) = (step.round_up(@lattice.step.x), step.round_up(@lattice.step.y))
+    (along, across) = (step.round_up(lattice.step.x), step.round_up(lattice.step.y))
     for (dx, dy) in directions {
       var wanted = Cell { x: @spot.x + dx * along, y: @spot.y + dy * across }
       if plan.grid(@piece, @spot.turn) is some(grid) { wanted = grid.step(@spot, wanted) }
-      @try_spot(plan, board, @lattice, wanted, edit work)
+      @try_spot(plan, board, lattice, wanted, edit work)
     }
 
     if @cost < cost_before { continue }
-    if (along, across) == (@lattice.step.x, @lattice.step.y) { return }
+    if (along, across) == (lattice.step.x, lattice.step.y) { return }
     step /= 2
   }
 }
@@ -181,7 +188,7 @@ fn Trial.try_spot(
   if @cost == 0.0 { return }
   spot = nearest_on_board(plan, board, @piece, lattice, wanted)
   cost = board.cost(@piece, spot, @cost, edit work)
-  if cost < @cost { self = Trial { piece: @piece, lattice, spot, cost } }
+  if cost < @cost { self = Trial { piece: @piece, spot, cost } }
 }
 
 // A piece that's free has to find its stripes. One that follows its group is on them already.
