@@ -7,6 +7,8 @@ import ./mix { Cloth, Hand, Mark, Name, Pattern, Piece, Plaid, Seam, Stripe, Tur
 // Names one piece to cut. A size's garments are numbered from 1.
 pub data Label { size: Name, garment: Int, piece: Name, hand: Hand }
 
+pub fn Label.in_first_garment(self) -> Label { Label { ..self, garment: 1 } }
+
 Label is Shown {
   fn text(self) -> Text {
     hand = if @hand is :single { "" } else { "{@hand} " }

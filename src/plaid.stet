@@ -189,6 +189,9 @@ pub fn Groups.members(self, piece: Int) -> [Int] {
   @groups[@ties[piece].group].members
 }
 
+// The piece that leads this one's group, unless there's a reason for another to.
+pub fn Groups.first_member(self, piece: Int) -> Int { @members(piece)[0] }
+
 pub fn Groups.can_match(self, piece: Int, turn: Turn) -> Bool {
   claim every layout: Layout {
     if layout.order == @order and layout.spots.get(piece)?.turn == turn { result }

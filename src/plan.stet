@@ -41,30 +41,41 @@ pub fn Plan.new(order: Frozen<Order>) -> Plan fails Refusal {
     fail Refusal { reason: "{order.cuts[piece].label} is wider than the cloth" }
   }
 
-  var first_garments = Map<Label, List<Grid>>()
-  for piece in 0..order.cuts.size {
-    members = copy plan.groups.members(piece)
-    if piece != members[0] { continue }
-    turns = plan.turns_for_group(piece)
-    for member in members { plan.parts[member].turns = turns }
+  // Each group's seams, and then its stripes, have to leave it a turn. A size's garments all have
+  // the same grids, so only the first one's are kept.
+  var leaders_grids = Map<Label, List<Grid>>()
+  for piece, cut in order.cuts {
+    if piece != plan.groups.first_member(piece) { continue }
+    plan.keep_turns(piece, plan.turns_for_group(piece))
 
     targets = stripes.targets_binding(plan.groups, piece)
     if targets.is_empty() { continue }
     grids = plan.grids_for_group(piece, targets)
-
-    // A size's garments all have the same grids, so they share the first one's.
-    alike = first_garments.get_or_insert(Label { ..order.cuts[piece].label, garment: 1 }, grids)
-    for member in members {
-      plan.parts[member].turns = grids.map(grid => grid.turn)
-      for grid in alike {
-        plan.parts[member].grids[grid.turn / 90] =
-          grid.moved(plan.groups.offset(member, piece, grid.turn))
-      }
-    }
+    plan.keep_turns(piece, grids.map(grid => grid.turn))
+    _ = leaders_grids.get_or_insert(cut.label.in_first_garment(), grids)
   }
 
+  plan.share_grids(leaders_grids)
   plan.least_length = plan.least_unpinned_length()
   plan
+}
+
+// Leaves each piece of the leader's group just these turns.
+fn Plan.keep_turns(edit self, leader: Int, turns: [Turn]) {
+  proved require has_every_turn(@order, leader, turns)
+
+  for member in @groups.members(leader) { @parts[member].turns = copy turns }
+}
+
+// Gives each striped piece its leader's grids, moved by as much as seams set the two apart.
+fn Plan.share_grids(edit self, leaders_grids: Map<Label, List<Grid>>) {
+  for piece in 0..@parts.size {
+    leader = @groups.first_member(piece)
+    grids = leaders_grids.get(@order.cuts[leader].label.in_first_garment()) else continue
+    for grid in grids {
+      @parts[piece].grids[grid.turn / 90] = grid.moved(@groups.offset(piece, leader, grid.turn))
+    }
+  }
 }
 
 fn parts_of(order: Order) -> List<Part> {
@@ -75,7 +86,7 @@ fn parts_of(order: Order) -> List<Part> {
   var parts = List<Part>(), first_garments = Map<Label, List<Frozen<Outline>?>>()
   for cut in order.cuts {
     turns = cut.turns.filter(turn => width_of(cut.drawing, turn) <= order.cloth.width)
-    outlines = first_garments.get_or_insert_by(Label { ..cut.label, garment: 1 }, () => {
+    outlines = first_garments.get_or_insert_by(cut.label.in_first_garment(), () => {
       var made = List<Frozen<Outline>?>.filled(4, none)
       for turn in turns { made[turn / 90] = Frozen.of(Outline(cut, turn)) }
       made

@@ -112,7 +112,7 @@ fn Search.squeezed_board(edit self) -> Board {
 
   // Each piece follows a leader in its group, so that their seams still match.
   spots = List.filled_by(closed_up.size, piece => {
-    leader = @plan.anchor(piece) else @plan.groups.members(piece)[0]
+    leader = @plan.anchor(piece) else @plan.groups.first_member(piece)
     lattice = @plan.groups.lattice(piece, leader, closed_up[leader])
     lattice.nearest(closed_up[piece].corner(), @best[piece].corner())
   })
