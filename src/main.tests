@@ -31,6 +31,7 @@ test "a shutdown doesn't wait for a cutter" with scenarios {
 }
 
 test "a shutdown ends a search that would go on forever" with scenarios {
+  set_time_limit(120s)
   with_server(() => {
     _ = search_until(`"layout":2`, [bars("a", has_spare_row: true)], 1s)
     since = checkpoint()

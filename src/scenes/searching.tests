@@ -46,6 +46,7 @@ test "shorter layouts stream back for several calls at once" with scenarios {
 }
 
 test "a search that would go on forever ends when a layout is accepted" with scenarios {
+  set_time_limit(120s)
   with_server(() => {
     _ = search_until(`"layout":2`, [bars("a", has_spare_row: true)], 1s)
     expect send("ann", [accept("a", 2)]).map(line => line.contains("accepted")) == [true]
@@ -56,6 +57,7 @@ test "a search that would go on forever ends when a layout is accepted" with sce
 
 // A search that went on would keep the simulated clock from ever getting through the hour.
 test "a search that would go on forever ends with its connection" with scenarios {
+  set_time_limit(120s)
   with_server(() => {
     _ = search_until(`"layout":2`, [bars("a", has_spare_row: true)], 1s)
     close("ann")
