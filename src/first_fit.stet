@@ -1,7 +1,7 @@
 // Makes a first layout quickly. Each piece, largest first, slides in from the far end of the roll
 // until it meets a pinned piece or one before it. The roll has no end, so this always succeeds.
+import ./grid { Grid }
 import ./placing { Spot }
-import ./plaid { Lattice }
 import ./plan { Plan }
 
 pub fn lay_out(plan: Plan) -> List<Spot> {
@@ -33,31 +33,22 @@ fn largest_first(plan: Plan) -> List<Int> {
 fn resting_spots(plan: Plan, frontier: [Int], piece: Int, laid: [Spot?]) -> List<Spot> {
   for member in plan.groups.members(piece) {
     if laid[member] is some(spot) {
-      return resting_spots_on(plan, frontier, piece, plan.groups.lattice(piece, member, spot))
+      return resting_spots_on(plan, frontier, piece, plan.groups.grid(piece, member, spot))
     }
   }
 
-  // The first of a group to be laid decides where the others may go, so it has to put them all on
-  // their stripes.
+  // The first of a group to be laid decides where the others may go, so it has to leave them room.
   plan.turns(piece)
-    .flat_map(turn => resting_spots_on(plan, frontier, piece, Lattice.free(turn)))
+    .flat_map(turn => resting_spots_on(plan, frontier, piece, plan.grid(piece, turn)))
     .filter(spot => plan.has_room(piece, spot))
-    .filter_map(spot => if plan.grid(piece, spot.turn) is some(grid) {
-      grid.onward_from(spot)
-    } else {
-      spot
-    })
 }
 
-fn resting_spots_on(plan: Plan, frontier: [Int], piece: Int, lattice: Lattice) -> List<Spot> {
-  turn = lattice.first.turn
-  var spots = List<Spot>()
-  for y in lattice.first.y..=plan.last_y(piece, turn) by lattice.step.y {
-    spots.push(Spot {
-      x: lattice.x_from(plan.outline(piece, turn).rest_against(frontier, y)),
-      y,
-      turn,
-    })
+fn resting_spots_on(plan: Plan, frontier: [Int], piece: Int, grid: Grid) -> List<Spot> {
+  (outline, last_y) = (plan.outline(piece, grid.turn), plan.last_y(piece, grid.turn))
+  var spots = List<Spot>(), y = grid.across.first()
+  while y <= last_y {
+    spots.push(Spot { x: grid.along.from(outline.rest_against(frontier, y)), y, turn: grid.turn })
+    y = grid.across.from(y + 1)
   }
 
   spots

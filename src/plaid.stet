@@ -4,51 +4,12 @@ part proofs/plaid
 
 import ./bounds { has_every_turn }
 import ./drawing { Cell }
+import ./grid { Grid }
 import ./layout { Layout, is_matched }
 import ./mix { Plaid, Turn }
 import ./order { Join, Order }
 import ./placing { Spot, on_cloth, place }
-
-// The spots that are a whole number of steps from `first`, which is the nearest to the origin.
-pub data Lattice { first: Spot, step: Cell }
-
-// Every spot with this turn.
-pub fn Lattice.free(turn: Turn) -> Lattice {
-  Lattice { first: Spot { x: 0, y: 0, turn }, step: Cell { x: 1, y: 1 } }
-}
-
-pub fn Lattice.is_free(self) -> Bool { @step == Cell { x: 1, y: 1 } }
-
-pub spec fn Lattice.includes(self, spot: Spot) -> Bool {
-  @step.x > 0
-    and @step.y > 0
-    and spot.turn == @first.turn
-    and spot.x.floor_mod(@step.x) == @first.x
-    and spot.y.floor_mod(@step.y) == @first.y
-}
-
-pub fn Lattice.has(self, spot: Spot) -> Bool {
-  claim if @includes(spot) { result }
-
-  Spot { ..spot, x: spot.x.floor_mod(@step.x), y: spot.y.floor_mod(@step.y) } == @first
-}
-
-// The first of the lattice's xs that's at least `x`, which isn't negative.
-pub fn Lattice.x_from(self, x: Int) -> Int { x + (@first.x - x).floor_mod(@step.x) }
-
-// The spot that's nearest to `wanted`, of those that aren't past `last`. If they all are in one
-// direction, it's the first in that direction.
-pub fn Lattice.nearest(self, wanted: Cell, last: Cell) -> Spot {
-  Spot {
-    x: nearest_step(@first.x, @step.x, wanted.x, last.x),
-    y: nearest_step(@first.y, @step.y, wanted.y, last.y),
-    turn: @first.turn,
-  }
-}
-
-fn nearest_step(first: Int, step: Int, wanted: Int, last: Int) -> Int {
-  first + max(min(wanted + step / 2, last) - first, 0) / step * step
-}
+import ./stops { Stops }
 
 pub type Groups {
   pub readonly order: Frozen<Order>,
@@ -225,28 +186,27 @@ pub fn Groups.offset(self, member: Int, leader: Int, turn: Turn) -> Cell {
   Cell { x: mine.x - leaders.x, y: mine.y - leaders.y }
 }
 
-// Where `member` may lie, once `leader`, which is in its group, is at the spot.
-pub fn Groups.lattice(self, member: Int, leader: Int, spot: Spot) -> Lattice {
-  // No layout that has the leader there has the member anywhere else. Nor is the member in an
-  // earlier row than the lattice's first, wherever the leader is along the roll.
+// Where seams let `member` lie, once `leader`, which is in its group, is at the spot.
+pub fn Groups.grid(self, member: Int, leader: Int, spot: Spot) -> Grid {
+  // No layout that has the leader there has the member anywhere else. Nor is the member in any
+  // other row, wherever the leader is along the roll.
   claim every layout: Layout {
     if layout.order == @order and @are_grouped(leader, member) {
       (led, found) = (layout.spots[leader], layout.spots[member])
       found.turn == led.turn
         and (if led == spot { result.includes(found) })
-        and (if (led.y, led.turn) == (spot.y, spot.turn) { result.first.y <= found.y })
+        and (if (led.y, led.turn) == (spot.y, spot.turn) { result.across.includes(found.y) })
     }
   } by {
     follows_the_leader(self, layout, leader, member)
   }
 
-  if @members(member).size == 1 { return Lattice.free(spot.turn) }
+  if @members(member).size == 1 { return Grid.anywhere(spot.turn) }
 
   offset = @offset(member, leader, spot.turn)
-  x = (spot.x + offset.x).floor_mod(@repeat.along)
-  y = (spot.y + offset.y).floor_mod(@repeat.across)
-  Lattice {
-    first: Spot { x, y, turn: spot.turn },
-    step: Cell { x: @repeat.along, y: @repeat.across },
+  Grid {
+    turn: spot.turn,
+    along: Stops.evenly(@repeat.along, spot.x + offset.x),
+    across: Stops.evenly(@repeat.across, spot.y + offset.y),
   }
 }

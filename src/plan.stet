@@ -1,12 +1,14 @@
 // What the search needs to know about an order, worked out once.
+import arrays
 import ./bounds { has_every_turn, keeps_pins, none_is_shorter }
+import ./grid { Grid }
 import ./layout { Layout }
 import ./mix { Turn }
 import ./order { Label, Order, Refusal, Target }
 import ./outline { Outline }
 import ./placing { Spot, length_of, width_of }
 import ./plaid { Groups }
-import ./stripes { Grid }
+import ./stripes
 
 // The furthest along the roll that a piece may be pinned, which is past the end of any first
 // layout.
@@ -27,9 +29,8 @@ pub type Plan {
   claim every piece, part in @parts { has_every_turn(@order, piece, part.turns) }
 
 // `turns` are those in which the piece fits across the cloth, along with the rest of its group.
-// `outlines` has one for each of them, at `turn / 90`, and all of a size's garments share them.
-// So does `grids`, if stripes bind the group.
-data Part { turns: List<Turn>, outlines: List<Frozen<Outline>?>, grids: [Grid?; 4] = [none; 4] }
+// `outlines` and `grids` have one for each of them, at `turn / 90`, which a size's garments share.
+data Part { turns: List<Turn>, outlines: List<Frozen<Outline>?>, grids: [Grid; 4] }
 
 pub fn Plan.new(order: Frozen<Order>) -> Plan fails Refusal {
   claim if succeeds { identical(result.order, order) and result.has_no_pins() }
@@ -83,6 +84,7 @@ fn parts_of(order: Order) -> List<Part> {
   claim every piece, part in result { has_every_turn(order, piece, part.turns) }
 
   proof bounds.boxes_are_on_cloth(order)
+  grids = arrays.map([0, 90, 180, 270], turn => Grid.anywhere(turn))
   var parts = List<Part>(), first_garments = Map<Label, List<Frozen<Outline>?>>()
   for cut in order.cuts {
     turns = cut.turns.filter(turn => width_of(cut.drawing, turn) <= order.cloth.width)
@@ -92,7 +94,7 @@ fn parts_of(order: Order) -> List<Part> {
       made
     })
 
-    parts.push(Part { turns, outlines })
+    parts.push(Part { turns, outlines, grids })
   }
 
   parts
@@ -153,7 +155,8 @@ fn Plan.grids_for_group(self, leader: Int, targets: [Target]) -> List<Grid> fail
       }
     }
 
-    grid = Grid(@groups, leader, turn, @rows_with_room(leader, turn), targets) catch conflict {
+    rows = @rows_with_room(leader, turn)
+    grid = stripes.grid_for(@groups, leader, turn, rows, targets) catch conflict {
       at_fault = max(at_fault, conflict.at)
       continue
     }
@@ -209,8 +212,8 @@ pub fn Plan.outline(self, piece: Int, turn: Turn) -> read Outline {
   (@parts[piece].outlines[turn / 90] else panic("the piece can't be turned that way")).value
 }
 
-// Where the piece may lie with one of its turns. It's none if no stripe binds the piece's group.
-pub fn Plan.grid(self, piece: Int, turn: Turn) -> read Grid? { @parts[piece].grids[turn / 90] }
+// Where the piece may lie with one of its turns, and leave all of its group on their stripes.
+pub fn Plan.grid(self, piece: Int, turn: Turn) -> read Grid { @parts[piece].grids[turn / 90] }
 
 // The greatest y at which the piece is still on the cloth.
 pub fn Plan.last_y(self, piece: Int, turn: Turn) -> Int {
@@ -219,8 +222,8 @@ pub fn Plan.last_y(self, piece: Int, turn: Turn) -> Int {
 
 pub fn Plan.is_tied(self, piece: Int) -> Bool { @groups.members(piece).size > 1 }
 
-// Whether each piece of the leader's group has a row on the cloth where its seams match, once the
-// leader is at the spot.
+// Whether each other piece of the leader's group has a row on the cloth where its seams match, once
+// the leader is at the spot.
 pub fn Plan.has_room(self, leader: Int, spot: Spot) -> Bool {
   claim every each: Layout {
     if each.order == @order and each.spots.get(leader) is some(led) {
@@ -230,7 +233,8 @@ pub fn Plan.has_room(self, leader: Int, spot: Spot) -> Bool {
 
   proof bounds.boxes_are_on_cloth(@order)
   @groups.members(leader).all(member => {
-    @groups.lattice(member, leader, spot).first.y <= @last_y(member, spot.turn)
+    member == leader
+      or @groups.grid(member, leader, spot).across.first() <= @last_y(member, spot.turn)
   })
 }
 
@@ -310,6 +314,6 @@ fn Plan.obstacle(self, piece: Int, spot: Spot) -> Text? {
 
   anchor = try @anchor(piece)
   anchor_spot = @pins[anchor] else panic("an anchor is pinned")
-  if @groups.lattice(piece, anchor, anchor_spot).has(spot) { return none }
+  if @groups.grid(piece, anchor, anchor_spot).has(spot) { return none }
   "its plaid wouldn't match that of {@order.cuts[anchor].label}"
 }

@@ -105,16 +105,16 @@ fn Search.squeezed_board(edit self) -> Board {
   closed_up = List.filled_by(@best.size, piece => {
     spot = @best[piece]
     if @plan.pins[piece] is some(pin) { return pin }
-    closed = Spot { ..spot, x: spot.x - if spot.x >= strip_at { strip } else { 0 } }
-    grid = @plan.grid(piece, spot.turn) else return closed
-    grid.nearest(closed.corner(), spot.corner())
+    cells = if spot.x >= strip_at { strip } else { 0 }
+    Spot { ..spot, x: @plan.grid(piece, spot.turn).along.back_from(spot.x, cells) }
   })
 
-  // Each piece follows a leader in its group, so that their seams still match.
+  // Each piece follows a leader in its group, so that their seams still match. This also brings
+  // back any piece that was pushed past the start of the roll.
   spots = List.filled_by(closed_up.size, piece => {
     leader = @plan.anchor(piece) else @plan.groups.first_member(piece)
-    lattice = @plan.groups.lattice(piece, leader, closed_up[leader])
-    lattice.nearest(closed_up[piece].corner(), @best[piece].corner())
+    grid = @plan.groups.grid(piece, leader, closed_up[leader])
+    grid.nearest(closed_up[piece].corner(), @best[piece].corner())
   })
 
   Board(@plan, spots, length)

@@ -4,8 +4,9 @@
 import random { Rng }
 import ./board { Board }
 import ./drawing { Cell }
+import ./grid { Grid }
+import ./mix { Turn }
 import ./placing { Spot }
-import ./plaid { Lattice }
 import ./plan { Plan }
 
 const nearby_samples = 12
@@ -23,12 +24,12 @@ pub fn move_piece(plan: Plan, edit board: Board, piece: Int, edit rng: Rng, edit
 
   start = best.spot
   tether = tether_of(plan, board, piece)
-  lattice = tether else Lattice.free(start.turn)
+  grid = tether else plan.grid(piece, start.turn)
   outline = plan.outline(piece, start.turn)
   for _ in 0..nearby_samples {
     x = start.x + rng.between(-outline.length / 2, outline.length / 2)
     y = start.y + rng.between(-outline.width / 2, outline.width / 2)
-    best.try_spot(plan, board, lattice, Cell { x, y }, edit work)
+    best.try_spot(plan, board, grid, Cell { x, y }, edit work)
   }
 
   best.slide_downhill(plan, board, tether, edit work)
@@ -50,8 +51,8 @@ pub fn realign_group(plan: Plan, edit board: Board, leader: Int, edit rng: Rng, 
   board.move(leader, spot)
   for i, member in members {
     if member == leader { continue }
-    lattice = plan.groups.lattice(member, leader, spot)
-    board.move(member, nearest_on_board(plan, board, member, lattice, before[i].corner()))
+    grid = plan.groups.grid(member, leader, spot)
+    board.move(member, nearest_on_board(plan, board, member, grid, before[i].corner()))
   }
 
   for member in members { move_piece(plan, edit board, member, edit rng, edit work) }
@@ -90,10 +91,10 @@ pub fn lay_afresh(plan: Plan, edit board: Board, pair: [Int; 2], edit rng: Rng, 
 
 // Where the piece's seams let it lie, if they hold it to another piece that isn't `lifted`. Any
 // such piece will do, since those that are on the board all match each other.
-fn tether_of(plan: Plan, board: Board, piece: Int, lifted: Int? = none) -> Lattice? {
+fn tether_of(plan: Plan, board: Board, piece: Int, lifted: Int? = none) -> Grid? {
   holder =
     try plan.groups.members(piece).first_where(member => member != piece and member != lifted)
-  plan.groups.lattice(piece, holder, board.spots[holder])
+  plan.groups.grid(piece, holder, board.spots[holder])
 }
 
 // Picks a spot for a group's leader, as if it had no seams. That's usually one that suits it, but
@@ -101,9 +102,9 @@ fn tether_of(plan: Plan, board: Board, piece: Int, lifted: Int? = none) -> Latti
 fn propose_lead(plan: Plan, board: Board, here: Trial, edit rng: Rng, edit work: Int) -> Spot {
   match rng.below(4) {
     0 => {
-      lattice = random_turn(plan, here.piece, edit rng)
-      wanted = random_corner(plan, board, here.piece, lattice, edit rng)
-      nearest_on_board(plan, board, here.piece, lattice, wanted)
+      grid = plan.grid(here.piece, random_turn(plan, here.piece, edit rng))
+      wanted = random_corner(plan, board, here.piece, grid.turn, edit rng)
+      nearest_on_board(plan, board, here.piece, grid, wanted)
     }
     1 => search_cloth(plan, board, here.piece, none, edit rng, edit work).spot
     else => {
@@ -127,82 +128,65 @@ fn stay(board: Board, piece: Int, edit work: Int) -> Trial {
   Trial { piece, spot, cost }
 }
 
-// Looks all over the cloth, on the `tether` if there is one, and otherwise at any spot and turn.
+// Looks all over the cloth, on the `tether` if there is one, and otherwise with any turn.
 fn search_cloth(
   plan: Plan,
   board: Board,
   piece: Int,
-  tether: Lattice?,
+  tether: Grid?,
   edit rng: Rng,
   edit work: Int,
 ) -> Trial {
   var best = Trial { piece, spot: board.spots[piece], cost: F64.infinity() }
   for _ in 0..distant_samples {
-    lattice = tether else random_turn(plan, piece, edit rng)
-    wanted = random_corner(plan, board, piece, lattice, edit rng)
-    best.try_spot(plan, board, lattice, wanted, edit work)
+    grid = tether else plan.grid(piece, random_turn(plan, piece, edit rng))
+    wanted = random_corner(plan, board, piece, grid.turn, edit rng)
+    best.try_spot(plan, board, grid, wanted, edit work)
   }
 
   best.slide_downhill(plan, board, tether, edit work)
   best
 }
 
-fn random_turn(plan: Plan, piece: Int, edit rng: Rng) -> Lattice {
-  Lattice.free(rng.choice(plan.turns(piece)) else panic("every piece has a turn"))
+fn random_turn(plan: Plan, piece: Int, edit rng: Rng) -> Turn {
+  rng.choice(plan.turns(piece)) else panic("every piece has a turn")
 }
 
-fn random_corner(plan: Plan, board: Board, piece: Int, lattice: Lattice, edit rng: Rng) -> Cell {
-  last = last_corner(plan, board, piece, lattice)
+fn random_corner(plan: Plan, board: Board, piece: Int, turn: Turn, edit rng: Rng) -> Cell {
+  last = last_corner(plan, board, piece, turn)
   Cell { x: rng.between(0, max(last.x, 0)), y: rng.between(0, last.y) }
 }
 
 // Steps in any direction that's cheaper, and halves the step when none is.
-fn Trial.slide_downhill(edit self, plan: Plan, board: Board, tether: Lattice?, edit work: Int) {
-  lattice = tether else Lattice.free(@spot.turn)
+fn Trial.slide_downhill(edit self, plan: Plan, board: Board, tether: Grid?, edit work: Int) {
+  grid = tether else plan.grid(@piece, @spot.turn)
   outline = plan.outline(@piece, @spot.turn)
   var step = max(outline.length, outline.width).ceil_div(8)
   while @cost > 0.0 {
     cost_before = @cost
-    (along, across) = (step.round_up(lattice.step.x), step.round_up(lattice.step.y))
-    for (dx, dy) in directions {
-      var wanted = Cell { x: @spot.x + dx * along, y: @spot.y + dy * across }
-      if plan.grid(@piece, @spot.turn) is some(grid) { wanted = grid.step(@spot, wanted) }
-      @try_spot(plan, board, lattice, wanted, edit work)
+    for direction in directions {
+      @try_spot(plan, board, grid, grid.step(@spot, direction, step), edit work)
     }
 
     if @cost < cost_before { continue }
-    if (along, across) == (lattice.step.x, lattice.step.y) { return }
+    if step <= grid.least_step() { return }
     step /= 2
   }
 }
 
-// Takes the lattice's spot that's nearest to `wanted`, if that's cheaper.
-fn Trial.try_spot(
-  edit self,
-  plan: Plan,
-  board: Board,
-  lattice: Lattice,
-  wanted: Cell,
-  edit work: Int,
-) {
+// Takes the grid's spot that's nearest to `wanted`, if that's cheaper.
+fn Trial.try_spot(edit self, plan: Plan, board: Board, grid: Grid, wanted: Cell, edit work: Int) {
   if @cost == 0.0 { return }
-  spot = nearest_on_board(plan, board, @piece, lattice, wanted)
+  spot = nearest_on_board(plan, board, @piece, grid, wanted)
   cost = board.cost(@piece, spot, @cost, edit work)
   if cost < @cost { self = Trial { piece: @piece, spot, cost } }
 }
 
-// A piece that's free has to find its stripes. One that follows its group is on them already.
-fn nearest_on_board(plan: Plan, board: Board, piece: Int, lattice: Lattice, wanted: Cell) -> Spot {
-  last = last_corner(plan, board, piece, lattice)
-  if plan.grid(piece, lattice.first.turn) is some(grid) and lattice.is_free() {
-    return grid.nearest(wanted, last)
-  }
-
-  lattice.nearest(wanted, last)
+fn nearest_on_board(plan: Plan, board: Board, piece: Int, grid: Grid, wanted: Cell) -> Spot {
+  grid.nearest(wanted, last_corner(plan, board, piece, grid.turn))
 }
 
 // The furthest that the piece can go each way, and stay on the board.
-fn last_corner(plan: Plan, board: Board, piece: Int, lattice: Lattice) -> Cell {
-  turn = lattice.first.turn
+fn last_corner(plan: Plan, board: Board, piece: Int, turn: Turn) -> Cell {
   Cell { x: board.length - plan.outline(piece, turn).length, y: plan.last_y(piece, turn) }
 }

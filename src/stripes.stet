@@ -4,36 +4,13 @@
 part proofs/stripes
 
 import ./drawing { Cell, Extent }
+import ./grid { Grid }
 import ./layout { Layout, is_listed }
 import ./mix { Plaid, Turn }
 import ./order { CutMark, Target }
 import ./placing { Spot, on_cloth }
 import ./plaid { Groups }
 import ./stops { Stops }
-
-// The spots with one turn at which a piece leaves all of its group on their stripes.
-pub data Grid { turn: Turn, along: Stops, across: Stops }
-
-// The grid of a piece that lies this far from this grid's.
-pub fn Grid.moved(self, offset: Cell) -> Grid {
-  Grid { turn: @turn, along: @along.moved(offset.x), across: @across.moved(offset.y) }
-}
-
-// The first of the grid's spots in this one's row that isn't before it, if the row has any.
-pub fn Grid.onward_from(self, spot: Spot) -> Spot? {
-  if @across.from(spot.y) == spot.y { Spot { ..spot, x: @along.from(spot.x) } } else { none }
-}
-
-// The spot that's nearest to `wanted`, of those that aren't past `last`. If they all are in one
-// direction, it's the first in that direction.
-pub fn Grid.nearest(self, wanted: Cell, last: Cell) -> Spot {
-  Spot { x: @along.nearest(wanted.x, last.x), y: @across.nearest(wanted.y, last.y), turn: @turn }
-}
-
-// Lengthens a step from the spot to `wanted`, if it's too short to reach another stripe.
-pub fn Grid.step(self, from: Spot, wanted: Cell) -> Cell {
-  Cell { x: @along.step(from.x, wanted.x), y: @across.step(from.y, wanted.y) }
-}
 
 // The stripes that bind the piece's group. On plain cloth, none do.
 pub fn targets_binding(groups: Groups, piece: Int) -> List<Target> {
@@ -55,7 +32,7 @@ pub data Conflict { at: Size }
 
 // Where the leader may lie with this turn, and meet all of the targets. `rows` are those in which
 // it could if it had none, in order.
-pub fn Grid.new(
+pub fn grid_for(
   groups: Groups,
   leader: Int,
   turn: Turn,
