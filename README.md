@@ -1,28 +1,67 @@
 # Uniform Cutting Layouts
 
-A TCP server that nests garment pieces on cloth. A cutter opens a call for each size mix that's worth
-trying, and the server searches them all at once, keeping to the grain, matching plaid at marked seams
-and putting marks on chosen stripes. Shorter layouts stream back until the cutter accepts one, or pins
-pieces and continues.
+This is a TCP server that helps a school uniform maker waste less cloth. You send it the shapes of the
+pieces to cut and the width of the roll. It arranges the pieces on as short a length of cloth as it
+can find, keeping them on the grain and making the plaid match at their seams. It sends each shorter
+arrangement as it finds it, until you accept one.
+
+This page uses a few words in a special way:
+- The **cutter** is the person who uses the server. That's you.
+- A **piece** is one part of a garment, drawn on a grid of **cells**. You choose how large a cell is.
+- A **mix** says how many garments to make in each size, and which pieces each size has.
+- A **layout** says where each piece of a mix lies on the cloth.
+- A **call** is the search for one mix's layouts. You can have several open at once, to compare mixes.
+- A **mark** is a cell of a piece that has to land at a certain place in the plaid. A **seam** makes two
+  marks land on the same point of it, and a **stripe** makes one land on a line that you choose.
+- A **pin** fixes a piece where you want it, and the search goes on around it.
 
 ## Running it
+Build the server and start it. It has no accounts, so anyone who can reach the address can use it.
+
     stet build
     tmp/main --listen 127.0.0.1:9000
 
-There are no accounts, so anyone who can reach the address can use it. In another bash shell:
+In another bash shell, connect and open a call. This mix is one garment, on cloth that's 3 cells wide.
+It has a collar with a hole in the middle, and a tab of one cell.
 
     exec 3<>/dev/tcp/127.0.0.1/9000
-    cat examples/skirts.jsonl >&3
-    timeout 2 cat <&3
-    echo '{"op":"accept","call":"two-small","layout":2}' >&3
+    echo '{"op":"nest","call":"first","cloth":{"width":3},"sizes":[{"name":"S","count":1,"pieces":[{"name":"collar","rows":["###","#.#","###"]},{"name":"tab","rows":["#"]}]}]}' >&3
+    head -n 4 <&3
+
+Four lines come back:
+
+    {"event":"started","call":"first","pieces":2,"area":9}
+    {"event":"layout","call":"first","layout":1,"length":4,"pieces":[{"size":"S","garment":1,"piece":"collar","hand":"single","x":0,"y":0,"turn":0},{"size":"S","garment":1,"piece":"tab","hand":"single","x":3,"y":0,"turn":0}]}
+    {"event":"layout","call":"first","layout":2,"length":3,"pieces":[{"size":"S","garment":1,"piece":"collar","hand":"single","x":0,"y":0,"turn":0},{"size":"S","garment":1,"piece":"tab","hand":"single","x":1,"y":1,"turn":0}]}
+    {"event":"resting","call":"first","why":"shortest_possible"}
+
+Layout 1 puts the tab after the collar, and takes 4 cells of the roll. Layout 2 puts it in the hole,
+and takes 3. The last line says that nothing is shorter, so accept layout 2:
+
+    echo '{"op":"accept","call":"first","layout":2}' >&3
     head -n 1 <&3
 
-That lays out two plaid skirts, first in 20 cells of cloth and then in 12, and accepts the second.
+The reply is the layout to cut, and it ends the call:
+
+    {"event":"accepted","call":"first","layout":2,"length":3,"pieces":[{"size":"S","garment":1,"piece":"collar","hand":"single","x":0,"y":0,"turn":0},{"size":"S","garment":1,"piece":"tab","hand":"single","x":1,"y":1,"turn":0}]}
+
+Ctrl-C stops the server. If it can't start, it says why, and exits with 2 for a bad option or 1 for an
+address that it can't listen on.
+
+## How far to trust it
+**A layout that you're sent is safe to cut.** Each one is checked first, and it's proved that the check
+can't be skipped or miss a fault. So every piece is there once, in the right hand and a permitted turn,
+nothing overlaps, seams and stripes match, and pinned pieces haven't moved. It's also proved that
+`shortest_possible` is true whenever you're told it.
+
+**That the search finds a short layout is only tested,** and it may miss the very shortest. Reading and
+writing the JSON, and keeping your connection open, are only tested too.
+[The last section](#whats-proved-and-whats-tested) has the details.
 
 ## The protocol
 Each message is one line of JSON. Calls belong to their connection and end with it, so keep both
 directions open. The server saves nothing, so keep the layout that you accept. Everything is measured
-in cells, of whatever size you choose. `x` counts along the roll and `y` across it, from 0.
+in cells. `x` counts along the roll and `y` across it, from 0.
 
 | Request | Fields | Reply |
 |-|-|-|
@@ -45,7 +84,8 @@ with no `call`, and the searches go on. Otherwise it gets a `bye`. The `reason` 
 that applies: the line is blank, isn't UTF-8, isn't JSON, or isn't an object with an `op`.
 
 ### Opening a call
-This is examples/skirts.jsonl, spread over several lines:
+This request is for two plaid skirts. Its first layout takes 20 cells of cloth, and its second takes 12.
+It's examples/skirts.jsonl, spread over several lines:
 ```json
 {"op": "nest", "call": "two-small", "patience": 20000,
  "cloth": {"width": 9, "plaid": {"along": 2, "across": 2}},
@@ -171,72 +211,60 @@ waits for you. This is all that ends a connection, and its calls with it:
 | Layouts that can still be accepted | a call's latest 256 |
 
 ## How it works
-src/first_fit.stet makes a first layout. src/search.stet then squeezes the best one onto less cloth,
-and slides the pieces apart again. When that gets nowhere, it lifts two pieces and lays them afresh.
-Both files keep to the spots that src/plaid.stet allows for seams, and src/stripes.stet for stripes.
-They only propose. src/layout.stet decides whether a layout may be offered, and src/call.stet holds
-the offers and the pins. src/bounds.stet and src/proofs/ prove what every layout has to take.
+src/talk.stet runs a connection, and src/session.stet answers its requests. src/order.stet turns a mix
+(src/mix.stet) into a list of pieces to cut, and src/first_fit.stet makes a first layout of them.
+src/search.stet then squeezes the best layout onto less cloth, and slides the pieces apart again. When
+that gets nowhere, it lifts two pieces and lays them afresh. Each piece keeps to a grid of spots
+(src/grid.stet), which src/plaid.stet works out from seams, and src/stripes.stet from stripes.
+
+The first fit and the search only propose. src/layout.stet decides whether a layout may be offered, and
+src/call.stet holds the offers and the pins. src/bounds.stet and src/proofs/ prove what every layout has
+to take. To check a change, run `stet prove --thorough` and `stet test --thorough --scripts`.
 
 On four cores, four mixes of shirts or trousers, of 33 to 495 pieces, went from using 69 to 74% of
 the cloth to 84 to 87% in 20 seconds. Shirts on plaid went from 63 to 69% to 80 to 83%.
 
 ## What's proved, and what's tested
 The proofs start at a request that has been read from its JSON, and end at the events that are to be
-sent. They don't rule out a crash, which would drop the connection and all of its calls.
+sent. They don't rule out a crash, which would drop the connection and all of its calls. Where they say
+that no layout exists, or that none is shorter, they count only layouts that pass the check. So on
+plaid, one that turns the two pieces at a seam differently doesn't count.
 
-Where they say that no layout exists, or that none is shorter, they count only layouts that pass the
-check below. So on plaid, one that turns the two pieces at a seam differently doesn't count.
+**Every layout is checked** for the rules under "How far to trust it", and also that it stays on the
+cloth and is shorter than the call's other offers. The search itself isn't proved. If it ever failed
+the check, the connection would be dropped and the layout never sent.
 
-**Proved:**
-- While a call is open, it has the cloth that you asked for, each piece and hand exactly once, and
-  nothing else. Each piece has the shape that you drew and just the turns that you allowed, and each
-  garment has just its size's seams and stripes.
-- A right piece is flipped over, and no other is. No piece is stretched.
-- A call has just the pins that you gave it, leaving out any that were refused. None is ever changed
-  or lost, and pinning doesn't withdraw a layout that agrees with the pins.
-- A `layout` event shows the shortest layout that its call has on offer, just as it was checked. While
-  the call is open, that number never means another layout. The search leaves the latest 256 on offer.
-- A layout on offer can always be accepted with a `start` of 0. Any other `start` within the limit
-  works too, unless the call has a pin or a mark would leave its stripes. Then it's refused.
-- `accepted` shows that layout, with each `x` and the `length` greater by `start`, and nothing else
-  changed. No piece lies before the `start` or past the `length`. Pinned pieces are still at their
-  pins, marks are on their stripes, seams match, and nothing overlaps.
-- A layout has no cloth to spare at its end: some piece reaches the last cell of its length.
+**These are proved:**
+- A call has just the cloth, pieces, shapes, turns, seams, stripes and pins that you gave it, leaving
+  out any pins that were refused. A right piece is flipped over, no other is, and none is stretched.
+- A `layout` event shows the call's shortest offer, just as it was checked, with no cloth to spare at
+  its end. Its number never means another layout of that call. The search leaves the latest 256 on
+  offer, and a pin withdraws only those that disagree with it.
+- A layout on offer can be accepted with a `start` of 0, and with any other within the limit unless the
+  call has a pin or a mark would leave its stripes. You get that layout, moved as a whole by `start`.
+  It still keeps every rule, and lies between the `start` and the `length`.
 - If you're told `shortest_possible`, no layout with your stripes and pins is shorter.
 - Pins on an open call are only refused if no layout has them all, or if one passes the limit on `x`.
-- A mix that passes the checks on its names, drawings, marks and limits is only refused if it has no
-  layout, its call's name is in use, or there's no room for another call. That every well-formed mix
-  passes those checks is only tested.
+  A mix that passes the checks on its names, drawings, marks and limits is only refused if it has no
+  layout, its call's name is in use, or there's no room for another call.
 - No call is opened with an origin, a stripe's list or a number of stripes that's outside its limits.
 - A request changes only the call that it names, and a refused one changes nothing. The search never
   ends a call.
 
-**Checked on every layout,** by a check that's proved not to miss a fault or be skipped: each piece
-has one spot and a permitted turn, none overlaps another or leaves the cloth or the stated length,
-seams match and have their two pieces turned alike, each mark is on a stripe that was listed for it,
-pinned pieces are at their pins, and it's shorter than the call's other offers. The search itself
-isn't proved. If it ever failed the check, the connection would be dropped and the layout never sent.
-
-**Only tested:**
-- That the first layout and the search's layouts pass the check, and that a mix or a pin with no
-  layout is refused before it gets that far. Generated sessions, with and without stripes, whose
-  seams form chains and rings, are judged by a plain model that shares no geometry with the server
-  (src/model.tests).
-- That a refusal for stripes names a piece at fault, and that an origin changes nothing without them.
-- That a refused `start` names a piece at fault, and that the one it suggests is the next that works.
-- That the search rests when it should. It often can't tell that a layout is the shortest, and then
-  only `patience` makes it rest.
-- That the search saves cloth, on skirts on plain cloth, and on shirts on four plaids, with and
-  without pins or stripes. That it moves a striped piece to another repeat, stripe or turn.
-- That with only two pieces free to move, the search comes within 5% of the shortest length in about
-  a second, whenever the pins arrive. That's tried on drawn mixes of tapered panels, of striped or
-  sewn blocks, and of small ragged pieces. The search isn't certain to find the very shortest, and can
-  miss a much shorter layout, so only `shortest_possible` tells you that there's none.
-- That a stray line costs no call, and gets the right reason.
-- Reading and writing the JSON, its defaults, and the other limits, including those on `start` and
-  on a pin's `x`.
-- That a connection keeps its calls and sends its events in order, its timeouts, and a shutdown.
-  That a cutter who leaves replies unread gets the same ones as a cutter who doesn't. slow/pause.stet
-  tries a pause, and sending without reading, on a real network.
-- That cutters keep their open calls when memory runs short. src/memory.stet sets memory aside by
-  estimates, which test/memory.stet tries with 1 GB.
+**These are only tested:**
+- Every well-formed mix passes those checks, a mix or a pin with no layout is refused, and the search's
+  layouts pass their check. Generated sessions are judged by a plain model that shares no geometry
+  with the server (src/model.tests).
+- The search saves cloth on skirts and on plaid shirts, with and without pins or stripes. With only two
+  pieces free, it comes within 5% of the shortest length in about a second, on the mixes that we drew.
+  It can still miss a much shorter layout, so only `shortest_possible` tells you that there's none.
+- The search rests when it should. It often can't tell that a layout is the shortest, and then only
+  `patience` makes it rest.
+- A refusal names a piece that's at fault, and a `start` that it suggests is the next that works.
+- The JSON, its defaults and the other limits are as this page says, and an origin changes nothing
+  without stripes.
+- Events come in order, and neither a stray line nor a pause in reading costs you a call. Cutters keep
+  their open calls when memory runs short, which rests on estimates that are tried with 1 GB.
+- The timeouts, a full server, HTTP and a shutdown end a connection as the table says. What it says of
+  TLS and STUN, of losing your place, of a slow line when memory is short and of a connection's limits
+  comes from the documentation of Stet's listener, and isn't tested here.

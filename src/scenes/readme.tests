@@ -4,7 +4,22 @@ import ./client { accepted_by, checked_layouts_in, layouts_at_rest, send, with_s
 import ./mixes { skirts, striped_skirts }
 import ./requests { accept, from }
 
-test "the README's example does as it says" with scenarios {
+const readme: [u8] = embed "../../README.md"
+
+test "the README's first call gets the replies that it shows" with scenarios {
+  section = readme.utf8_lossy().cut_text("## How far to trust it").0
+  lines = section.lines().map(line => copy line.trim())
+  requests = lines
+    .filter(line => line.starts_with("echo '"))
+    .map(line => copy line.trim_prefix("echo '").trim_suffix("' >&3"))
+  expect requests.size == 2
+  with_server(() => {
+    expect requests.flat_map(request => send("ann", [request]))
+      == lines.filter(line => line.starts_with(`{"event"`))
+  })
+}
+
+test "the README's skirts take the cloth that it says" with scenarios {
   with_server(() => {
     lines = send("ann", [skirts()])
     expect lines[0] == `{"event":"started","call":"two-small","pieces":8,"area":106}`
