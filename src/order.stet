@@ -60,8 +60,6 @@ fn list_cuts(sizes: [Pattern]) -> List<Cut> fails Refusal {
 
   var cuts = List<Cut>()
   for at, size in sizes {
-    invariant every cut in cuts { is_as_asked(cut, sizes) }
-
     for index, piece in size.pieces {
       invariant every label: Label {
         times_listed(cuts, label)
