@@ -201,7 +201,7 @@ waits for you. This is all that ends a connection, and its calls with it:
 |-|-|
 | A line | 4 MiB |
 | Open calls on a connection | 16 |
-| A mix | 500 pieces, 4,000 seams and 4,000 stripes, over all its garments |
+| A mix | 1 to 500 pieces, and up to 4,000 seams and 4,000 stripes, over all its garments |
 | A stripe's `along` or `across` | 1 to 1,024 numbers |
 | The cloth's width, a plaid's repeat, a drawing's sides | 1,024 cells |
 | Runs of `#` in a drawing's row or column | 16 |
