@@ -1,5 +1,4 @@
 // What the search needs to know about an order, worked out once.
-import arrays
 import ./bounds { has_every_turn, keeps_pins, none_is_shorter }
 import ./grid { Grid }
 import ./layout { Layout }
@@ -84,7 +83,7 @@ fn parts_of(order: Order) -> List<Part> {
   claim every piece, part in result { has_every_turn(order, piece, part.turns) }
 
   proof bounds.boxes_are_on_cloth(order)
-  grids = arrays.map([0, 90, 180, 270], turn => Grid.anywhere(turn))
+  grids = [Grid.anywhere(0), Grid.anywhere(90), Grid.anywhere(180), Grid.anywhere(270)]
   var parts = List<Part>(), first_garments = Map<Label, List<Frozen<Outline>?>>()
   for cut in order.cuts {
     turns = cut.turns.filter(turn => width_of(cut.drawing, turn) <= order.cloth.width)
